@@ -4,8 +4,6 @@ import ./number { Digit, Number, worth }
 // `carries[i]` says whether column i carries a one into the column on its left.
 pub data Sum { carries: List<Bool>, total: Number }
 
-pub fn Sum.carry_count(self) -> Size { @carries.count(carries => carries) }
-
 // A column carries when it and the columns to its right add up to more than they can hold.
 pub spec fn overflows(digits: [Digit], columns: Int) -> Bool {
   require 0 <= columns <= digits.size

@@ -15,8 +15,8 @@ expect add_reversal(coins("19")) == Sum { carries: [true, true], total: coins("1
 expect add_reversal(coins("110")) == Sum { carries: [false, false, false], total: coins("121") }
 
 test "a column of nine carries only if a carry reaches it" {
-  expect add_reversal(coins("1458")).carry_count() == 0
-  expect add_reversal(coins("2458")).carry_count() == 4
+  expect add_reversal(coins("1458")).carries == [false, false, false, false]
+  expect add_reversal(coins("2458")).carries == [true, true, true, true]
   expect add_reversal(coins("196")).carries == [false, true, false]
   expect add_reversal(coins("1675")).carries == [false, true, true, false]
 }
