@@ -1,0 +1,95 @@
+// One machine, and the run that it's on. This is the only place where gems are made.
+import ./number { Number }
+import ./seeds { Seed, seed_for }
+
+pub type Count = Int where it >= 0
+
+// What a step was made by.
+pub type Cause = press | absorbers | swap | purchase
+
+pub data Bonus {
+  machine: Count,
+  run: Count,
+  seed: Number,
+  palindrome: Number,
+  steps: Count,
+  cause: Cause,
+} where palindrome.is_palindrome() and steps >= 1
+
+pub fn Bonus.gems(self) -> Int { gems_for(@palindrome, @steps) }
+
+// A palindrome is worth a gem for each of its digits, for each step that its run took.
+pub fn gems_for(palindrome: Number, steps: Int) -> Int { palindrome.length() * steps }
+
+pub type Machine {
+  pub readonly id: Count,
+  pub readonly run: Count,
+  pub readonly seed: Number,
+  pub readonly balance: Number,
+  pub readonly steps: Count = 0,
+  pub readonly swaps_used: Count = 0,
+  pub readonly gems_earned: Count = 0,
+  pub readonly last_bonus: Bonus? = none,
+}
+  // A palindrome is never left standing, unpaid or ready to be paid again.
+  claim not @balance.is_palindrome()
+  claim every method { pays_once(old self, self) }
+
+// Runs only count up. Gems only come as the bonus of the current run, and that ends the run.
+pub spec fn pays_once(before: Machine, after: Machine) -> Bool {
+  if after.id != before.id or after.run < before.run { return false }
+  if after.gems_earned == before.gems_earned { return true }
+  bonus = after.last_bonus else return false
+  bonus.run == before.run
+    and after.run == before.run + 1
+    and after.gems_earned == before.gems_earned + bonus.palindrome.length() * bonus.steps
+}
+
+pub fn Machine.new(id: Count) -> Machine {
+  seed = seed_for(id, 1)
+  Machine { id, run: 1, seed, balance: seed }
+}
+
+// Moves the balance on by a step. A palindrome pays its bonus, and the next run starts.
+pub fn Machine.step_to(edit self, take balance: Number, cause: Cause) -> Bonus? {
+  claim (result is not none) == (old balance).is_palindrome()
+  claim match result {
+    some(bonus) => bonus.palindrome == old balance
+      and bonus.machine == @id
+      and bonus.run == old @run
+      and bonus.steps == old @steps + 1
+      and @run == old @run + 1
+      and @gems_earned == old @gems_earned + bonus.palindrome.length() * bonus.steps
+    none => @balance == old balance and @run == old @run and @gems_earned == old @gems_earned
+  }
+
+  @steps += 1
+  if cause == :swap { @swaps_used += 1 }
+  if not balance.is_palindrome() {
+    @balance = balance
+    return none
+  }
+
+  bonus = Bonus { machine: @id, run: @run, seed: @seed, palindrome: balance, steps: @steps, cause }
+  @restart(none)
+  @gems_earned += bonus.gems()
+  @last_bonus = bonus
+  bonus
+}
+
+// Ends the run, and starts the next from `chosen`, or else from the mint's own next number.
+pub fn Machine.restart(edit self, chosen: Seed?) {
+  claim @run == old @run + 1 and @gems_earned == old @gems_earned
+
+  @run += 1
+  @seed = chosen else seed_for(@id, @run)
+  @balance = @seed
+  @steps = 0
+  @swaps_used = 0
+}
+
+// The bonus that ended the last run, for as long as the new run hasn't taken a step.
+pub fn Machine.fresh_bonus(self) -> Bonus? {
+  bonus = try @last_bonus
+  if @steps == 0 and bonus.run + 1 == @run { bonus } else { none }
+}

@@ -1,0 +1,30 @@
+// The numbers that runs start from.
+import random
+import ./number { Number }
+
+// A run can't start on a palindrome, or its bonus would be for nothing.
+pub type Seed = Number where not it.is_palindrome()
+
+// The first machine's runs get slower and slower, and then it meets 196.
+const opening = [19, 59, 69, 79, 196, 89]
+
+// No palindrome has ever been found by pressing any of these.
+const stubborn = [879, 1997, 7059, 196, 10553, 10563, 10577]
+
+// Machines are counted from 0, and runs from 1. Every fourth run is a stubborn one, so that there's
+// always a fortune on the way.
+pub fn seed_for(machine: Int, run: Int) -> Seed {
+  if machine == 0 and opening.get(run - 1) is some(start) { return seed_from(start) }
+  if run % 4 == 1 {
+    return seed_from(stubborn[(run / 4 + machine).floor_mod(stubborn.size)])
+  }
+
+  var dice = random.new(u64.wrap(run *% 16 +% machine))
+  seed_from(100 + dice.below(9900))
+}
+
+// Two neighbors above 9 are never both palindromes, so this moves on by one at most.
+fn seed_from(start: Int) -> Seed {
+  number = Number.parse("{start}") else panic("a seed is negative")
+  Seed.of(number) else seed_from(start + 1)
+}
