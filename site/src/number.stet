@@ -42,6 +42,8 @@ pub fn Number.from_digits(take digits: List<Digit>) -> Number {
   Number { digits }
 }
 
+pub fn Number.zero() -> Number { Number { digits: [0] } }
+
 // Reads plain digits, such as "196". Anything else gives none.
 pub fn Number.parse(text: Str) -> Number? {
   if text.is_empty() { return none }
@@ -65,6 +67,20 @@ pub fn Number.is_palindrome(self) -> Bool {
   }
 
   true
+}
+
+// Exchanges the digits in two places. Returns none if either is missing, if they're the same digit,
+// or if that would put a zero in front.
+pub fn Number.swapped(self, a: Size, b: Size) -> Number? {
+  claim if result is some(other) {
+    other.digits == @digits.with_item_at(a, @digits[b]).with_item_at(b, @digits[a])
+  }
+
+  if try @digits.get(a) == try @digits.get(b) { return none }
+  var digits = @digits
+  digits.swap(a, b)
+  if digits[digits.size - 1] == 0 { return none }
+  Number { digits }
 }
 
 // Returns none if `amount` is the larger.

@@ -15,6 +15,14 @@ test "a palindrome matches in every pair of places" {
   expect not coins(each("10", "110", "1021", "1231", "8813201023288")).is_palindrome()
 }
 
+test "a swap has to change the number, and keep its length" {
+  expect coins("1675").swapped(0, 2) == coins("1576")
+  expect coins("110").swapped(0, 1) == coins("101")
+  expect coins("110").swapped(0, 2) is none
+  expect coins("110").swapped(1, 2) is none
+  expect coins("110").swapped(0, 3) is none
+}
+
 test "a borrow runs through any number of zeros" {
   expect coins("1" + "0".repeat(500)).minus(coins("1")) == coins("9".repeat(500))
   expect coins("121").minus(coins("121")) == coins("0")
