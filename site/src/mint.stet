@@ -1,0 +1,119 @@
+// The whole mint: its machines and tools, and every move that a player can make with them.
+import ./forecast { Stage }
+import ./machine { Bonus, Count, Machine, pays_once }
+import ./number { Number }
+import ./seeds { Seed }
+import ./shop { Terms, Ware }
+import ./sum { add_reversal, add_without_carries }
+
+pub const ledger_size = 50
+
+pub type Move = press | absorb | swap(Size, Size) | buy(Ware, Terms)
+pub data Refused {}
+
+// Tools are shared: each machine can use all of them in every run.
+pub type Mint {
+  pub readonly machines: List<Machine>,
+  pub readonly absorbers: Count = 0,
+  pub readonly swappers: Count = 0,
+  // The latest bonuses, oldest first.
+  pub readonly ledger: List<Bonus> = [],
+}
+  claim 1 <= @machines.size <= shop.max_machines
+  claim every i, machine in @machines { machine.id == i }
+  // A run that has paid is over, and no run is in the ledger twice.
+  claim every bonus in @ledger {
+    bonus.machine < @machines.size and bonus.run < @machines[bonus.machine].run
+  }
+  claim every later, b in @ledger {
+    every a in @ledger[..later] { a.machine != b.machine or a.run < b.run }
+  }
+  // No machine is ever removed or wound back, and a new one brings no gems with it.
+  claim every method {
+    @machines.size >= old @machines.size and every i, machine in @machines {
+      if i < old @machines.size {
+        pays_once(old @machines[i], machine)
+      } else {
+        machine.gems_earned == 0
+      }
+    }
+  }
+
+pub fn Mint.new() -> Mint { Mint { machines: [Machine(0)] } }
+
+pub fn Mint.gems(self) -> Int { @machines.sum(machine => machine.gems_earned) }
+
+pub fn Mint.owned(self, ware: Ware) -> Count {
+  match ware {
+    :absorber => @absorbers
+    :swapper => @swappers
+    :machine => @machines.size
+  }
+}
+
+pub fn Mint.price(self, ware: Ware) -> Number? { shop.price_of(ware, @owned(ware)) }
+
+pub fn Mint.swaps_left(self, id: Size) -> Int { @swappers - @machines[id].swaps_used }
+
+// The palindrome that the absorbers would make of this stage. It takes one for each carry.
+pub fn Mint.absorbed(self, stage: Stage) -> Number? {
+  if not (1 <= stage.carry_count() <= @absorbers) { return none }
+  add_without_carries(stage.balance)
+}
+
+// The balance that a move would leave on a machine, or none if the move isn't allowed. The page's
+// previews come from here too, so they can't disagree with the move itself.
+pub fn Mint.outcome(self, id: Size, move: Move) -> Number? {
+  balance = (try @machines.get(id)).balance
+  match move {
+    :press => add_reversal(balance).total
+    :absorb => @absorbed(Stage.of(balance))
+    :swap(a, b) => if @swaps_left(id) > 0 { balance.swapped(a, b) } else { none }
+    :buy(ware, terms) => shop.deal_for(balance, try @price(ware), terms)?.left
+  }
+}
+
+// Makes a move on a machine, and returns the bonus if it paid one.
+pub fn Mint.play(edit self, id: Size, move: Move) -> Bonus? {
+  claim fails == ((old self).outcome(id, move) is none)
+  claim if fails { identical(self, old self) }
+  claim if succeeds and (old self).outcome(id, move) is some(balance) {
+    match result {
+      some(bonus) => balance.is_palindrome()
+        and bonus.palindrome == balance
+        and @gems() == old @gems() + balance.length() * (old @machines[id].steps + 1)
+      none =>
+        not balance.is_palindrome() and @machines[id].balance == balance and @gems() == old @gems()
+    }
+  }
+
+  claim every other, machine in old @machines { other == id or @machines[other] == machine }
+
+  balance = @outcome(id, move) else fail Refused {}
+  match move {
+    :buy(:absorber, _) => @absorbers += 1
+    :buy(:swapper, _) => @swappers += 1
+    :buy(:machine, _) => @machines.push(Machine(@machines.size))
+    else => {}
+  }
+
+  bonus = try @machines[id].step_to(balance, cause_of(move))
+  @ledger.push(bonus)
+  if @ledger.size > ledger_size { _ = @ledger.remove(0) }
+  bonus
+}
+
+table cause_of(move: Move) -> machine.Cause {
+  :press      => :press
+  :absorb     => :absorbers
+  :swap(_, _) => :swap
+  :buy(_, _)  => :purchase
+}
+
+// Gives up a machine's run. Its coins are lost, and it pays nothing.
+pub fn Mint.melt(edit self, id: Size, seed: Seed?) {
+  claim @gems() == old @gems()
+
+  if id >= @machines.size { fail Refused {} }
+  @machines[id].restart(seed)
+}

@@ -1,0 +1,66 @@
+import ./helpers { coins }
+
+fn Mint.balance(self, id: Size) -> Text { @machines[id].balance.text() }
+
+fn mint_at(balance: Str, absorbers: Count = 0, swappers: Count = 0) -> Mint {
+  var mint = Mint { ..Mint(), absorbers, swappers }
+  mint.melt(0, coins(balance))
+  mint
+}
+
+test "nineteen coins pay six gems after two presses" {
+  var mint = Mint()
+  expect mint.play(0, :press) is none
+  expect mint.play(0, :press)?.palindrome == coins("121")
+  expect (mint.gems(), mint.ledger.size, mint.balance(0)) == (6, 1, "59")
+}
+
+test "a purchase that leaves a palindrome delivers the ware and pays the bonus" {
+  var mint = mint_at("110")
+  expect mint.play(0, :buy(:swapper, :price))?.palindrome == coins("77")
+  expect (mint.gems(), mint.swappers, mint.absorbers) == (2, 1, 0)
+}
+
+test "the price changes where the number goes next" {
+  var mint = mint_at("196")
+  expect mint.play(0, :buy(:absorber, :price)) is none
+  expect (mint.balance(0), mint.absorbers, mint.swappers) == ("75", 1, 0)
+  expect mint.play(0, :buy(:absorber, :price)) fails Refused {}
+  _ = mint.play(0, :press)
+  expect mint.play(0, :press)?.palindrome == coins("363")
+}
+
+test "it takes an absorber for every carry" {
+  expect mint_at("1675", absorbers: 1).outcome(0, :absorb) is none
+  expect mint_at("1675", absorbers: 2).outcome(0, :absorb) == coins("6336")
+  expect mint_at("19", absorbers: 2).outcome(0, :absorb) is none
+  expect mint_at("110", absorbers: 2).outcome(0, :absorb) is none
+}
+
+test "each swapper makes one swap in a run" {
+  var mint = mint_at("1675", swappers: 1)
+  expect mint.play(0, :swap(0, 1)) is none
+  expect mint.balance(0) == "1657"
+  expect mint.play(0, :swap(0, 1)) fails Refused {}
+  mint.melt(0, coins("110"))
+  expect mint.play(0, :swap(0, 1))?.palindrome == coins("101")
+}
+
+test "extra machines have balances of their own, and sell out" {
+  var mint = mint_at("9" + "0".repeat(400))
+  for _ in 1..shop.max_machines { _ = mint.play(0, :buy(:machine, :price)) }
+  expect mint.play(0, :buy(:machine, :price)) fails Refused {}
+  _ = mint.play(1, :press)
+  expect (mint.balance(1), mint.balance(2)) == ("9988", "7059")
+}
+
+test "the ledger keeps only the latest bonuses" {
+  var mint = Mint()
+  for _ in 0..ledger_size + 2 {
+    mint.melt(0, coins("12"))
+    _ = mint.play(0, :press)
+  }
+
+  expect mint.gems() == 2 * (ledger_size + 2)
+  expect mint.ledger.size == ledger_size and mint.ledger[0].run == 6
+}
