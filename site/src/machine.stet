@@ -1,4 +1,5 @@
 // One machine, and the run that it's on. This is the only place where gems are made.
+import json { Json }
 import ./number { Number }
 import ./seeds { Seed, seed_for }
 
@@ -34,6 +35,8 @@ pub type Machine {
   // A palindrome is never left standing, unpaid or ready to be paid again.
   claim not @balance.is_palindrome()
   claim every method { pays_once(old self, self) }
+
+pub Machine is Json
 
 // Runs only count up. Gems only come as the bonus of the current run, and that ends the run.
 pub spec fn pays_once(before: Machine, after: Machine) -> Bool {

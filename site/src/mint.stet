@@ -1,4 +1,5 @@
 // The whole mint: its machines and tools, and every move that a player can make with them.
+import json { Json }
 import ./forecast { Stage }
 import ./machine { Bonus, Count, Machine, pays_once }
 import ./number { Number }
@@ -38,6 +39,8 @@ pub type Mint {
       }
     }
   }
+
+pub Mint is Json
 
 pub fn Mint.new() -> Mint { Mint { machines: [Machine(0)] } }
 
