@@ -19,6 +19,8 @@
   --foreground: #f1ebdb;
   --muted-foreground: #a3b5b0;
   --primary: #f0c868;
+  --primary-text: #f0c868;
+  --sidebar: #122220;
   --primary-foreground: #241a05;
   --font-heading: "Iowan Old Style", "Palatino Linotype", Palatino, Georgia, serif;
   --font-digits: ui-monospace, "SF Mono", Menlo, Consolas, "Liberation Mono", monospace;

@@ -1,7 +1,34 @@
+import json
 import test_tabs { BrowserTab, css }
+import ./mint { Mint }
 import ./number { Number }
+import ./workshop { Upgrade, Workshop }
 
 pub fn coins(text: Str) -> Number { Number.parse(text) else panic("{text} isn't a number") }
+
+// A game part of the way through, with one machine on its first run. It's read as a save would be,
+// so it has to keep every rule of a Mint.
+pub fn mint_at(
+  balance: Str,
+  absorbers: Int = 0,
+  swappers: Int = 0,
+  gems: Int = 0,
+  steps: Int = 0,
+  levels: List<(Upgrade, Int)> = [],
+) -> Mint {
+  workshop = Workshop { levels: Map.of(levels, ((upgrade, level)) => (upgrade, level)) }
+  saved = json.fill(
+    `{"machines": [{"id": 0, "run": 1, "seed": ?, "balance": ?, "steps": ?, "gems_earned": ?}], "absorbers": ?, "swappers": ?, "workshop": ?}`,
+    balance,
+    balance,
+    steps,
+    gems,
+    absorbers,
+    swappers,
+    workshop,
+  )
+  json.try_decode<Mint>(saved) else panic("that isn't a possible game")
+}
 
 // The digits of one row of the sum on the page, joined up.
 pub fn row(tab: BrowserTab, selector: Str) -> Text { tab.texts(css(".board {selector}")).join("") }

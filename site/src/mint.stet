@@ -6,6 +6,7 @@ import ./number { Number }
 import ./seeds { Seed }
 import ./shop { Terms, Ware }
 import ./sum { add_reversal, add_without_carries }
+import ./workshop { Upgrade, Workshop }
 
 pub const ledger_size = 50
 
@@ -17,15 +18,19 @@ pub type Mint {
   pub readonly machines: List<Machine>,
   pub readonly absorbers: Count = 0,
   pub readonly swappers: Count = 0,
+  pub readonly workshop: Workshop = Workshop {},
+  pub readonly gems_spent: Count = 0,
   // The latest bonuses, oldest first.
   pub readonly ledger: List<Bonus> = [],
 }
   claim 1 <= @machines.size <= shop.max_machines
   claim every i, machine in @machines { machine.id == i }
+  claim @gems_spent <= @machines.sum(machine => machine.gems_earned)
   // A run that has paid is over, and no run is in the ledger twice.
   claim every bonus in @ledger {
     bonus.machine < @machines.size and bonus.run < @machines[bonus.machine].run
   }
+  // allow(slow-guard): The ledger never holds more than ledger_size bonuses.
   claim every later, b in @ledger {
     every a in @ledger[..later] { a.machine != b.machine or a.run < b.run }
   }
@@ -44,7 +49,12 @@ pub Mint is Json
 
 pub fn Mint.new() -> Mint { Mint { machines: [Machine(0)] } }
 
-pub fn Mint.gems(self) -> Int { @machines.sum(machine => machine.gems_earned) }
+// Gems aren't stored, so there's no way to get one but from a machine's bonus.
+pub fn Mint.gems(self) -> Int {
+  claim result >= 0
+
+  @machines.sum(machine => machine.gems_earned) - @gems_spent
+}
 
 pub fn Mint.owned(self, ware: Ware) -> Count {
   match ware {
@@ -118,5 +128,18 @@ pub fn Mint.melt(edit self, id: Size, seed: Seed?) {
   claim @gems() == old @gems()
 
   if id >= @machines.size { fail Refused {} }
+  if seed is some(chosen) and chosen.length() > @workshop.longest_seed() { fail Refused {} }
   @machines[id].restart(seed)
+}
+
+pub fn Mint.upgrade(edit self, upgrade: Upgrade) {
+  spec offer = (old @workshop).next_rung(upgrade)
+  claim succeeds == (offer is some(rung) and rung.cost <= old @gems())
+  claim if fails { identical(self, old self) }
+  claim if succeeds and offer is some(rung) { @gems() == old @gems() - rung.cost }
+
+  rung = @workshop.next_rung(upgrade) else fail Refused {}
+  if rung.cost > @gems() { fail Refused {} }
+  @gems_spent += rung.cost
+  @workshop.levels[upgrade] = @workshop.level(upgrade) + 1
 }

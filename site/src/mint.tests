@@ -1,12 +1,6 @@
-import ./helpers { coins }
+import ./helpers { coins, mint_at }
 
 fn Mint.balance(self, id: Size) -> Text { @machines[id].balance.text() }
-
-fn mint_at(balance: Str, absorbers: Count = 0, swappers: Count = 0) -> Mint {
-  var mint = Mint { ..Mint(), absorbers, swappers }
-  mint.melt(0, coins(balance))
-  mint
-}
 
 test "nineteen coins pay six gems after two presses" {
   var mint = Mint()
@@ -38,7 +32,7 @@ test "it takes an absorber for every carry" {
 }
 
 test "each swapper makes one swap in a run" {
-  var mint = mint_at("1675", swappers: 1)
+  var mint = mint_at("1675", swappers: 1, levels: [(:engraver, 1)])
   expect mint.play(0, :swap(0, 1)) is none
   expect mint.balance(0) == "1657"
   expect mint.play(0, :swap(0, 1)) fails Refused {}
@@ -55,7 +49,7 @@ test "extra machines have balances of their own, and sell out" {
 }
 
 test "the ledger keeps only the latest bonuses" {
-  var mint = Mint()
+  var mint = mint_at("19", levels: [(:engraver, 1)])
   for _ in 0..ledger_size + 2 {
     mint.melt(0, coins("12"))
     _ = mint.play(0, :press)
@@ -63,4 +57,21 @@ test "the ledger keeps only the latest bonuses" {
 
   expect mint.gems() == 2 * (ledger_size + 2)
   expect mint.ledger.size == ledger_size and mint.ledger[0].run == 6
+}
+
+test "an upgrade takes its cost in gems, and needs all of it" {
+  var short = mint_at("19", gems: 14)
+  expect short.upgrade(:flywheel) fails Refused {}
+  var mint = mint_at("19", gems: 15)
+  mint.upgrade(:flywheel)
+  expect (mint.gems(), mint.workshop.beat(), mint.workshop.range()) == (0, 1800ms, 4)
+}
+
+test "a starting number of one's own has to fit the engraver" {
+  var mint = mint_at("19", gems: 100)
+  expect mint.melt(0, coins("196")) fails Refused {}
+  mint.upgrade(:engraver)
+  expect mint.melt(0, coins("1997")) fails Refused {}
+  mint.melt(0, coins("196"))
+  expect mint.balance(0) == "196"
 }
