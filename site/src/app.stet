@@ -1,5 +1,6 @@
 // The Mirror Mint, an idle game about numbers that read the same backward.
 import icons { Icon }
+import widgets/toasts
 import ./game
 import ./views/machine_panel { MachinePanel }
 import ./wording
@@ -10,8 +11,22 @@ view Page() {
       <h1>"The Mirror Mint"</h1>
       <p class="gems"><Icon name={icons.gem}/>{wording.gems(game.mint.gems())}</p>
     </header>
+    <SaveProblems/>
     <main>
       <MachinePanel/>
     </main>
+    <toasts.ToastList/>
   </div>
+}
+
+view SaveProblems() {
+  if game.has_save_failed {
+    <p class="alert danger" role="alert">
+      "This browser can't save the game. Your latest moves will be lost when the page closes."
+    </p>
+  } else if game.is_save_unreadable {
+    <p class="alert warning" role="alert">
+      "The saved game couldn't be read, so this is a new one."
+    </p>
+  }
 }

@@ -1,5 +1,5 @@
-import test_tabs { css, open_tab }
-import ./helpers { balance, gems, press, row }
+import test_tabs { css, open_tab, role, wait }
+import ./helpers { balance, gems, mint_at, open_game, press, row }
 
 with test_tabs
 
@@ -25,4 +25,63 @@ test "the board shows the reversal, the carries and the total" {
   // The carry out of the tens is written above the hundreds.
   expect row(tab, ".column:nth-child(3) .carry") == "1" and row(tab, ".carry") == "1"
   expect tab.texts(css(".facts")) == ["From 59 · 1 step · 3 digits"]
+}
+
+test "the machine waits for the first run, then runs by itself until it's held" {
+  tab = open_tab("/")
+  wait(10s)
+  expect balance(tab) == "19"
+  press(tab, 2)
+  wait(4s)
+  expect balance(tab) == "154"
+  tab.click("Hold")
+  wait(10s)
+  expect balance(tab) == "154"
+  tab.click("Run")
+  wait(5s)
+  expect (balance(tab), gems(tab)) == ("69", "18 gems")
+}
+
+test "the presses missed while the tab was hidden are made up for, and reported" {
+  tab = open_tab("/")
+  tab.click("Run")
+  tab.hide()
+  wait(1h)
+  tab.show()
+  wait(1s)
+
+  // 121, 1111, 4884 and 44044 pay 6, 12, 16 and 30 gems, and then 196 swells.
+  expect gems(tab) == "64 gems"
+  expect tab.is_visible("While you were away, the mint made 297 presses and paid 64 gems.")
+}
+
+test "two tabs share one game, and don't press twice or pay twice" {
+  first = open_tab("/")
+  second = open_tab("/")
+  first.click("Run")
+  wait(5s)
+  for tab in [first, second] { expect (balance(tab), gems(tab)) == ("59", "6 gems") }
+  press(first, 1)
+  press(second, 1)
+  press(first, 1)
+  wait(100ms)
+  for tab in [first, second] { expect (balance(tab), gems(tab)) == ("69", "18 gems") }
+}
+
+test "a save that has been left on a palindrome is refused, and pays nothing" {
+  tab = open_game(mint_at("110", gems: 50))
+  saved = tab.stored(:local, "mint") else panic("nothing was saved")
+  tab.store(:local, "mint", saved.replace(`"balance":"110"`, `"balance":"121"`))
+  tab.reload()
+  expect tab.has_text(role(:alert), "couldn't be read")
+  expect (balance(tab), gems(tab)) == ("19", "0 gems")
+}
+
+test "the game goes on when it can't be saved, and says so" {
+  tab = open_tab("/")
+  tab.set_storage_full(true)
+  press(tab, 2)
+  wait(4s)
+  expect (balance(tab), gems(tab)) == ("154", "6 gems")
+  expect tab.has_text(role(:alert), "can't save")
 }

@@ -1,16 +1,70 @@
 // The game in progress, which is saved in the browser after every move.
-import json { Json }
 import storage
-import ./forecast { Stage }
-import ./mint { Mint, Move }
+import widgets/toasts
+import ./clockwork { Tally, Works }
+import ./forecast { look_ahead }
+import ./mint { Move, Refused }
+import ./wording
 
-data Saved { mint: Mint }
-Saved is Json
+// Fewer presses than this at once aren't worth a word of welcome.
+const presses_worth_telling = 25
 
-live store = storage.slot("mint", Saved { mint: Mint() })
+live store = storage.slot("mint", Works(), shows_notice: false)
 
+pub live has_save_failed = @store.has_failed
+pub live is_save_unreadable = @store.is_unreadable
 pub live mint = @store.value.mint
-pub live machine = @mint.machines[0]
-pub live stage = Stage.of(@machine.balance)
+pub live drives = @store.value.drives
 
-pub fn play(move: Move) { _ = @store.change(saved => saved.mint.play(0, move)) }
+// The machine on show, and what lies ahead of it.
+pub live selected: Size = 0
+pub live machine = @mint.machines[@selected]
+pub live drive = @drives[@selected]
+pub live is_running = @drive.motor is :running(_)
+pub live balance = @machine.balance
+pub live range = @mint.workshop.range()
+pub live forecast = look_ahead(@balance, @range)
+pub live stage = @forecast.stages[0]
+
+// Changes the newest saved game. The page only offers what's allowed, so a refusal means that
+// another tab got there first.
+fn change(make_change: pure fn(edit Works, Size, Moment) fails Refused) {
+  (id, now) = (@selected, Clock.now())
+  @store.change(works => make_change(edit works, id, now)) catch _ {
+    toasts.show("The game has just moved on in another tab, so nothing was done.", kind: :warning)
+  }
+}
+
+pub fn play(move: Move) {
+  change((works, id, now) => { _ = works.play(id, move, now) })
+}
+
+pub fn toggle_motor() {
+  was_running = @is_running
+  change((works, id, now) => if was_running { works.hold(id) } else { works.start(id, now) })
+}
+
+// A hidden tab does nothing, and catches up when it's shown. Presses go by the saved due times, so
+// two open tabs don't make the machines any faster.
+task keep_time {
+  var tally = Tally {}
+  loop {
+    while not Window.is_visible() { await Window.wait_for(["visibilitychange"]) }
+    now = Clock.now()
+    if @store.value.is_due(now) {
+      tally = tally.plus(@store.change(works => works.run_until(now)))
+    }
+
+    if not @store.value.is_due(now) {
+      if tally.presses >= presses_worth_telling { welcome_back(tally) }
+      tally = Tally {}
+    }
+
+    await sleep(50ms)
+  }
+}
+
+fn welcome_back(tally: Tally) {
+  work = "{wording.presses(tally.presses)} and paid {wording.gems(tally.gems)}"
+  toasts.show("While you were away, the mint made {work}.", duration: 10s)
+}

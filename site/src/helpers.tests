@@ -1,5 +1,6 @@
 import json
-import test_tabs { BrowserTab, css }
+import test_tabs { BrowserTab, css, open_blank_tab }
+import ./clockwork { Works }
 import ./mint { Mint }
 import ./number { Number }
 import ./workshop { Upgrade, Workshop }
@@ -28,6 +29,14 @@ pub fn mint_at(
     workshop,
   )
   json.try_decode<Mint>(saved) else panic("that isn't a possible game")
+}
+
+// Opens the page on a saved game, whose machines are held until their runs end.
+pub fn open_game(mint: Mint) -> BrowserTab {
+  tab = open_blank_tab()
+  tab.store(:local, "mint", json.encode(Works { ..Works(), mint }))
+  tab.visit("/")
+  tab
 }
 
 // The digits of one row of the sum on the page, joined up.

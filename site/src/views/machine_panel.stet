@@ -16,11 +16,34 @@ pub view MachinePanel() {
       </p>
     </header>
     <SumBoard/>
-    <div class="controls">
-      <button class="primary press" on.click={game.play(:press)}>
-        <Icon name={icons.stamp}/>
-        "Press"
-      </button>
+    <div class="beat">
+      if game.drive.motor is :running(due) { <Countdown key={due.ms()} due={due}/> }
     </div>
+    <Controls/>
   </section>
+}
+
+// A line that fills up until the machine's next press.
+view Countdown(due: Moment) {
+  var wait = due - Clock.now()
+
+  <div class="countdown" style.animation-duration="{max(@wait.ms(), 0)}ms"></div>
+}
+
+view Controls() {
+  <div class="controls">
+    <button class="primary press" on.click={game.play(:press)}>
+      <Icon name={icons.stamp}/>
+      "Press"
+    </button>
+    <button class="motor" on.click={game.toggle_motor()}>
+      if game.is_running {
+        <Icon name={icons.pause}/>
+        "Hold"
+      } else {
+        <Icon name={icons.play}/>
+        "Run"
+      }
+    </button>
+  </div>
 }

@@ -1,0 +1,26 @@
+.beat {
+  height: 3px;
+  margin-block: 0.6rem 0.8rem;
+  border-radius: 2px;
+  background: var(--well);
+}
+
+/* It closes in from both sides, as a palindrome is read. */
+.countdown {
+  height: 100%;
+  background: linear-gradient(90deg, var(--gold), var(--brass), var(--gold));
+  animation: close-in linear forwards;
+}
+
+@keyframes close-in { to { transform: scaleX(0) } }
+
+.controls {
+  display: flex;
+  flex-wrap: wrap;
+  align-items: center;
+  gap: 0.5rem;
+}
+
+.controls button { min-height: 2.75rem; touch-action: manipulation }
+.press { min-width: 8rem; font-size: 1.05rem }
+.motor { min-width: 6rem }
