@@ -2,6 +2,7 @@
 import icons { Icon }
 import widgets/toasts
 import ./game
+import ./views/forecast_panel { ForecastPanel }
 import ./views/machine_panel { MachinePanel }
 import ./wording
 
@@ -14,6 +15,7 @@ view Page() {
     <SaveProblems/>
     <main>
       <MachinePanel/>
+      <ForecastPanel/>
     </main>
     <toasts.ToastList/>
   </div>

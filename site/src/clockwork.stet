@@ -7,7 +7,10 @@ import ./seeds { Seed }
 import ./shop { max_machines }
 
 // A machine rests for this long after a bonus, on top of its beat, so that the coin can be seen.
-pub const rest_after_bonus = 1500ms
+const rest_after_bonus = 1500ms
+
+// A machine waits this long for a player who's weighing up a choice.
+const linger_time = 3s
 
 // No press is put off for this long, unless the device's clock has been set back.
 const longest_wait = 10s
@@ -57,6 +60,21 @@ pub fn Works.play(edit self, id: Size, move: Move, now: Moment) -> Bonus? {
   }
 
   bonus
+}
+
+// Presses on to a stage of the forecast, and holds there. It never goes on into the next run.
+pub fn Works.press_ahead(edit self, id: Size, presses: Int, now: Moment) {
+  @hold_for_run(id)
+  for _ in 0..presses {
+    if @play(id, :press, now) is not none { return }
+  }
+}
+
+// Puts off a running machine's next press. One that's still catching up is left to do so.
+pub fn Works.linger(edit self, id: Size, now: Moment) {
+  if @drives[id].motor is :running(due) and now < due < now + linger_time {
+    @drives[id].motor = :running(now + linger_time)
+  }
 }
 
 pub fn Works.melt(edit self, id: Size, seed: Seed?, now: Moment) {

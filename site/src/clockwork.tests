@@ -79,3 +79,18 @@ test "the foreman absorbs at the last chance in the forecast, unless he's been s
   alone.drives[0].uses_foreman = false
   expect alone.run_until(now + 2400ms * 20) == Tally { presses: 20, gems: 0 }
 }
+
+test "pressing ahead stops at a bonus" {
+  var works = Works()
+  works.press_ahead(0, 4, Clock.now())
+  expect works.mint.machines[0].balance == coins("59")
+}
+
+test "lingering puts off the next press, but loses none that are owed" {
+  now = Clock.now()
+  var works = running(mint_at("196"), now)
+  works.linger(0, now + 2s)
+  expect not works.is_due(now + 4s)
+  works.linger(0, now + 29s)
+  expect works.run_until(now + 29s).presses == 11
+}

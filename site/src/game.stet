@@ -39,6 +39,19 @@ pub fn play(move: Move) {
   change((works, id, now) => { _ = works.play(id, move, now) })
 }
 
+pub fn press_ahead(presses: Int) {
+  change((works, id, now) => works.press_ahead(id, presses, now))
+}
+
+// The machine waits while the pointer moves over a choice, so that it doesn't change under a click.
+pub action linger() {
+  skip if running
+
+  if not @is_running { return }
+  change((works, id, now) => works.linger(id, now))
+  await sleep(500ms)
+}
+
 pub fn toggle_motor() {
   was_running = @is_running
   change((works, id, now) => if was_running { works.hold(id) } else { works.start(id, now) })

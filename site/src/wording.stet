@@ -1,4 +1,5 @@
 // How numbers are put into words on the page.
+import ./forecast { Verdict }
 import ./number { Number }
 
 // The whole number if it has at most `room` digits, and otherwise its two ends. Nothing is ever
@@ -8,6 +9,20 @@ pub fn brief(number: Number, room: Int = 16) -> Text {
   if text.size <= room { return text }
   end = (room - 1) / 2
   "{text[..end]}…{text[text.size - end..]}"
+}
+
+// The places to show of a number, from left to right. If it has more than `room`, those are the
+// ones at its two ends.
+pub fn end_places(length: Int, room: Int) -> List<Int> {
+  shown = min(length, room)
+  List.filled_by(shown, i => if i < room / 2 { length - 1 - i } else { shown - 1 - i })
+}
+
+pub fn verdict(verdict: Verdict) -> Text {
+  match verdict {
+    :palindrome_in(count) => "A palindrome in {presses(count)}"
+    :none_within(count) => "No palindrome in the next {presses(count)}"
+  }
 }
 
 pub fn digits(count: Int) -> Text { count.with_noun("digit", "digits") }

@@ -3,3 +3,5 @@ import ./helpers { coins }
 expect brief(coins("12345678"), room: 8) == "12345678"
 expect brief(coins("123456789"), room: 8) == "123…789"
 expect gems(1) == "1 gem" and gems(1200) == "1,200 gems"
+expect end_places(3, 4) == [2, 1, 0]
+expect end_places(9, 4) == [8, 7, 1, 0]

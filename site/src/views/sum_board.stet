@@ -6,14 +6,6 @@ import ../wording
 // A longer balance shows half this many columns from each end.
 pub const most_columns = 64
 
-// The places to draw, from left to right.
-fn shown_places(length: Int) -> List<Int> {
-  half = most_columns / 2
-  List.filled_by(min(length, most_columns), i => {
-    if length <= most_columns or i < half { length - 1 - i } else { most_columns - 1 - i }
-  })
-}
-
 pub view SumBoard() {
   live balance = game.stage.balance
   live carries = game.stage.carries
@@ -39,7 +31,7 @@ pub view SumBoard() {
           if @total.length() > @length { "1" }
         </span>
       </div>
-      for i, place in shown_places(@length) key i {
+      for i, place in wording.end_places(@length, most_columns) key i {
         if i == most_columns / 2 {
           <p class="gap">
             if @hidden > 0 { "⋯ {wording.digits(@hidden)} more ⋯" }

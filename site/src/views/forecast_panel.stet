@@ -1,0 +1,88 @@
+// The coming balances, with their carries and the chances that they bring.
+import ../forecast { Stage }
+import ../game
+import ../machine { gems_for }
+import ../shop { Ware, can_leave_palindrome }
+import ../wording
+
+// A longer balance shows half this many digits from each end.
+const most_digits = 22
+
+pub view ForecastPanel() {
+  live stages = game.forecast.stages
+  live scale = max(@stages.map(stage => stage.carry_count()).max() else 0, game.mint.absorbers) + 1
+
+  <section class="panel forecast" aria-label="Forecast" on.pointermove={game.linger()}>
+    <header>
+      <h2>"Forecast"</h2>
+      <p class="verdict" class.found={game.forecast.verdict is :palindrome_in(_)}>
+        "{wording.verdict(game.forecast.verdict)}."
+      </p>
+    </header>
+    <ol style.--rows={game.range + 1}>
+      for presses, stage in @stages key presses {
+        <li><Row presses={presses} stage={stage} scale={@scale}/></li>
+      }
+    </ol>
+    <p class="key">
+      "Copper digits will carry. A gold tag is a way to make a palindrome there. "
+      "Choose a row to press that far and hold."
+    </p>
+  </section>
+}
+
+view Row(presses: Int, stage: Stage, scale: Int) {
+  live is_palindrome = stage.balance.is_palindrome()
+
+  <button
+    class="plain stage"
+    class.palindrome={@is_palindrome}
+    disabled={presses == 0}
+    on.click={game.press_ahead(presses)}
+  >
+    <span class="when">
+      if presses == 0 { "Now" } else { "+{presses}" }
+    </span>
+    <Digits stage={stage}/>
+    if @is_palindrome {
+      <span class="chance pays">
+        "Pays {wording.gems(gems_for(stage.balance, game.machine.steps + presses))}"
+      </span>
+    } else {
+      <CarryBar count={stage.carry_count()} scale={scale}/>
+      <span class="count">{wording.carries(stage.carry_count())}</span>
+      <Chances stage={stage}/>
+    }
+  </button>
+}
+
+view Digits(stage: Stage) {
+  live length = stage.balance.length()
+
+  <span class="digits">
+    for i, place in wording.end_places(@length, most_digits) key i {
+      if i == most_digits / 2 and @length > most_digits { "…" }
+      <span class.carries={stage.carries[place]}>"{stage.balance.digits[place]}"</span>
+    }
+  </span>
+}
+
+// The jade mark is how many carries the absorbers can take.
+view CarryBar(count: Int, scale: Int) {
+  <svg class="bar" viewBox="0 0 {scale} 10" preserveAspectRatio="none" aria-hidden="true">
+    <rect class="track" y="3" width={scale} height="4"/>
+    <rect class="fill" y="3" width={count} height="4"/>
+    if game.mint.absorbers > 0 { <path class="limit" d="M {game.mint.absorbers} 0 V 10"/> }
+  </svg>
+}
+
+view Chances(stage: Stage) {
+  live can_buy = Ware.all.any(ware => {
+    game.mint.price(ware) is some(price) and can_leave_palindrome(stage.balance, price)
+  })
+
+  <span class="chances">
+    if game.mint.absorbed(stage) is not none { <span class="chance">"Absorb"</span> }
+    if @can_buy { <span class="chance">"Buy"</span> }
+  </span>
+}

@@ -1,0 +1,46 @@
+import test_tabs { BrowserTab, css, open_tab, wait }
+import ../helpers { balance, gems, mint_at, open_game }
+
+with test_tabs
+
+fn column(tab: BrowserTab, selector: Str) -> List<Text> { tab.texts(css(".stage {selector}")) }
+
+test "the forecast names the first palindrome, and pays what it promised" {
+  tab = open_game(mint_at("59", steps: 2))
+  expect tab.texts(css(".verdict")) == ["A palindrome in 3 presses."]
+  expect column(tab, ".digits") == ["59", "154", "605", "1111"]
+  expect column(tab, ".pays") == ["Pays 20 gems"]
+  tab.click(css(".stage.palindrome"))
+  expect gems(tab) == "20 gems"
+}
+
+test "a stubborn number's forecast shows the carries, and says only how far it looked" {
+  tab = open_game(mint_at("196", absorbers: 1))
+  expect tab.texts(css(".verdict")) == ["No palindrome in the next 4 presses."]
+  expect column(tab, ".when") == ["Now", "+1", "+2", "+3", "+4"]
+  expect column(tab, ".count") == ["1 carry", "3 carries", "2 carries", "2 carries", "3 carries"]
+  expect column(tab, ".carries").join("") == "9" + "887" + "67" + "76" + "378"
+  expect tab.attribute(css("li:nth-child(2) .fill"), "width") == "3"
+  expect tab.attribute(css("li:nth-child(2) .limit"), "d") == "M 1 0 V 10"
+}
+
+test "the tags mark where an absorb or a purchase would make a palindrome" {
+  // The next absorber costs 12321, so 7436 is too little, and 13783 leaves 21 more than 1441.
+  tab = open_game(mint_at("7436", absorbers: 2))
+  expect column(tab, ".digits") == ["7436", "13783", "52514", "94039", "187088"]
+  expect tab.texts(css("li:nth-child(2) .chance")) == ["Buy"]
+  expect column(tab, ".chance") == ["Absorb", "Buy", "Absorb", "Buy", "Absorb", "Buy", "Buy"]
+}
+
+test "choosing a row presses that far and holds" {
+  tab = open_game(mint_at("196"))
+  tab.click("Run")
+  tab.click(css("li:nth-child(4) .stage"))
+  wait(1m)
+  expect balance(tab) == "7436"
+}
+
+test "a long balance shows its two ends" {
+  tab = open_game(mint_at("12345678901" + "0".repeat(30) + "98765432109"))
+  expect column(tab, ".digits")[0] == "12345678901…98765432109"
+}
