@@ -89,3 +89,16 @@ h1 {
 
 .panel h2 { margin: 0; font-size: 1.25rem; font-weight: 500 }
 .panel > header p { margin: 0; color: var(--muted-foreground); font-size: 0.875rem }
+
+.floor {
+  display: grid;
+  grid-template-columns: minmax(0, 1fr) 25rem;
+  align-items: start;
+  gap: 0.75rem;
+}
+
+.bench { display: grid; gap: 0.75rem; min-width: 0 }
+
+@media (max-width: 66rem) {
+  .floor { grid-template-columns: minmax(0, 1fr) }
+}

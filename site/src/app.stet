@@ -4,6 +4,7 @@ import widgets/toasts
 import ./game
 import ./views/forecast_panel { ForecastPanel }
 import ./views/machine_panel { MachinePanel }
+import ./views/shop_panel { ShopPanel }
 import ./wording
 
 view Page() {
@@ -13,9 +14,12 @@ view Page() {
       <p class="gems"><Icon name={icons.gem}/>{wording.gems(game.mint.gems())}</p>
     </header>
     <SaveProblems/>
-    <main>
-      <MachinePanel/>
-      <ForecastPanel/>
+    <main class="floor">
+      <div class="bench">
+        <MachinePanel/>
+        <ForecastPanel/>
+      </div>
+      <ShopPanel/>
     </main>
     <toasts.ToastList/>
   </div>
