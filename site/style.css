@@ -15,6 +15,7 @@
   --popover: #172b28;
   --muted: #1a302d;
   --accent: #203a36;
+  --secondary: #223c38;
   --border: #28423e;
   --foreground: #f1ebdb;
   --muted-foreground: #a3b5b0;
@@ -87,7 +88,7 @@ h1 {
   margin-bottom: 0.6rem;
 }
 
-.panel h2 { margin: 0; font-size: 1.25rem; font-weight: 500 }
+.panel h2 { margin: 0; font: 500 1.35rem var(--font-heading) }
 .panel > header p { margin: 0; color: var(--muted-foreground); font-size: 0.875rem }
 
 .floor {

@@ -1,3 +1,14 @@
+.works {
+  display: grid;
+  grid-template-columns: 14rem minmax(0, 1fr);
+  align-items: center;
+  gap: 1rem;
+}
+
+@media (max-width: 44rem) {
+  .works { grid-template-columns: minmax(0, 1fr); gap: 0 }
+}
+
 .beat {
   height: 3px;
   margin-block: 0.6rem 0.8rem;

@@ -2,6 +2,7 @@
 import icons { Icon }
 import ../game
 import ../wording
+import ./showcase { Showcase }
 import ./sum_board { SumBoard }
 
 pub view MachinePanel() {
@@ -15,7 +16,10 @@ pub view MachinePanel() {
         {wording.digits(@machine.balance.length())}
       </p>
     </header>
-    <SumBoard/>
+    <div class="works">
+      <Showcase/>
+      <SumBoard/>
+    </div>
     <div class="beat">
       if game.drive.motor is :running(due) { <Countdown key={due.ms()} due={due}/> }
     </div>

@@ -1,0 +1,32 @@
+.showcase { display: grid; justify-items: center; gap: 0.3rem; margin: 0 }
+
+.mount {
+  width: min(100%, 13rem);
+  border-radius: 50%;
+  box-shadow: 0 10px 28px #0009;
+  transition: scale 300ms;
+}
+
+.struck { box-shadow: 0 0 40px #f0c86866; animation: strike 900ms cubic-bezier(0.2, 0.8, 0.3, 1) }
+
+figcaption {
+  display: grid;
+  margin: 0;
+  color: var(--muted-foreground);
+  font-size: 0.8rem;
+  text-align: center;
+  white-space: nowrap;
+}
+
+.figure { color: var(--foreground); font: 700 1rem / 1.4 var(--font-digits) }
+.paid .figure { color: var(--gold) }
+.paid strong { color: var(--jade) }
+
+/* The coin turns over, and looks the same from behind. */
+@keyframes strike {
+  from { box-shadow: 0 0 120px 30px #f0c868aa; transform: scale(1.15) rotateY(360deg) }
+}
+
+@media (prefers-reduced-motion: reduce) {
+  .struck { animation: none }
+}

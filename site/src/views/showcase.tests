@@ -1,0 +1,22 @@
+import test_tabs { css, open_tab }
+import ../helpers { mint_at, open_game, press }
+
+with test_tabs
+
+test "the palindrome is on show in gold until the next run takes a step" {
+  tab = open_tab("/")
+  expect tab.texts(css(".showcase figcaption > *")) == ["19", "coins"]
+  press(tab, 2)
+  expect tab.texts(css(".showcase figcaption > *")) == ["121", "3 digits × 2 steps = 6 gems"]
+  expect tab.count(css(".showcase .gold")) == 1
+  press(tab, 1)
+  expect tab.texts(css(".showcase figcaption > *")) == ["154", "coins"]
+  expect tab.count(css(".showcase .gold")) == 0
+}
+
+test "the coin has a copper petal for each carry" {
+  tab = open_game(mint_at("13783"))
+  copper = tab.attribute(css(".showcase .carrying"), "d") else ""
+  silver = tab.attribute(css(".showcase .petals:not(.carrying)"), "d") else ""
+  expect (copper.bytes.count(c => c == 'M'), silver.bytes.count(c => c == 'M')) == (3, 2)
+}
