@@ -52,6 +52,8 @@ pub action linger() {
   await sleep(500ms)
 }
 
+pub fn hold_for_run() { change((works, id, _) => works.hold_for_run(id)) }
+
 pub fn toggle_motor() {
   was_running = @is_running
   change((works, id, now) => if was_running { works.hold(id) } else { works.start(id, now) })

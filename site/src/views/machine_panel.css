@@ -24,14 +24,3 @@
 }
 
 @keyframes close-in { to { transform: scaleX(0) } }
-
-.controls {
-  display: flex;
-  flex-wrap: wrap;
-  align-items: center;
-  gap: 0.5rem;
-}
-
-.controls button { min-height: 2.75rem; touch-action: manipulation }
-.press { min-width: 8rem; font-size: 1.05rem }
-.motor { min-width: 6rem }

@@ -1,7 +1,7 @@
 // The selected machine, and its controls.
-import icons { Icon }
 import ../game
 import ../wording
+import ./controls { Controls }
 import ./showcase { Showcase }
 import ./sum_board { SumBoard }
 
@@ -32,22 +32,4 @@ view Countdown(due: Moment) {
   var wait = due - Clock.now()
 
   <div class="countdown" style.animation-duration="{max(@wait.ms(), 0)}ms"></div>
-}
-
-view Controls() {
-  <div class="controls">
-    <button class="primary press" on.click={game.play(:press)}>
-      <Icon name={icons.stamp}/>
-      "Press"
-    </button>
-    <button class="motor" on.click={game.toggle_motor()}>
-      if game.is_running {
-        <Icon name={icons.pause}/>
-        "Hold"
-      } else {
-        <Icon name={icons.play}/>
-        "Run"
-      }
-    </button>
-  </div>
 }

@@ -25,20 +25,35 @@
   place-items: center;
 }
 
-.carry {
+.carry, .hint {
   color: var(--copper);
   font-size: max(0.48em, 10px);
   font-weight: 700;
 }
 
+.hint { color: var(--muted-foreground); font-weight: 400; letter-spacing: -0.1em }
+.better { color: var(--jade); font-weight: 700 }
+.best { color: var(--gold) }
+
 .tile {
+  width: auto;
+  min-width: 0;
+  min-height: 0;
+  padding: 0;
   margin-inline: max(0.05em, 0.5px);
   border-radius: 0.16em;
   background: linear-gradient(#f6efdc, #d9cfb4);
   box-shadow: inset 0 -0.08em 0 #0003;
   color: #1c2220;
+  font: inherit;
   font-weight: 700;
+  transition: translate 120ms;
 }
+
+.tile:disabled { cursor: default; opacity: 1 }
+.picking .tile:disabled { opacity: 0.4 }
+.tile:enabled:hover { translate: 0 -0.06em }
+.tile[aria-pressed=true] { outline: 2px solid var(--jade); outline-offset: 1px; translate: 0 -0.2em }
 
 .carries .tile { background: linear-gradient(#ffb48c, #e9835a) }
 

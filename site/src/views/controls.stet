@@ -1,0 +1,67 @@
+// The buttons under a machine, and a line on what each of its tools can do now.
+import icons { Icon }
+import ../game
+import ../machine { gems_for }
+import ../swapping
+import ../wording
+
+pub view Controls() {
+  live absorbed = game.mint.absorbed(game.stage)
+
+  <div class="controls">
+    <button class="primary press" on.click={game.play(:press)}>
+      <Icon name={icons.stamp}/>
+      "Press"
+    </button>
+    <button class="motor" on.click={game.toggle_motor()}>
+      if game.is_running {
+        <Icon name={icons.pause}/>
+        "Hold"
+      } else {
+        <Icon name={icons.play}/>
+        "Run"
+      }
+    </button>
+    <button
+      class="absorb"
+      disabled={@absorbed is none}
+      on.click={if event.click_count < 2 { game.play(:absorb) }}
+      on.pointermove={game.linger()}
+    >
+      <Icon name={icons.magnet}/>
+      "Absorb"
+    </button>
+    <div class="notes">
+      <p class="absorb-note" class.ready={@absorbed is not none}>
+        if @absorbed is some(palindrome) {
+          gems = gems_for(palindrome, game.machine.steps + 1)
+          "Absorbing makes {wording.brief(palindrome, room: 12)}, for {wording.gems(gems)}."
+        } else {
+          {why_not_absorb(game.stage.carry_count(), game.mint.absorbers)}
+        }
+      </p>
+      if game.mint.swappers > 0 { <p class="swap-note">{swap_note()}</p> }
+    </div>
+  </div>
+}
+
+fn why_not_absorb(carries: Int, absorbers: Int) -> Text {
+  if carries == 0 {
+    return "Nothing carries, so the next press makes a palindrome."
+  }
+
+  if carries <= absorbers {
+    return "The ends add up to 10, so absorbing would leave a zero in front."
+  }
+
+  "{wording.carries(carries)} to absorb, and you have {absorbers.with_noun("absorber", "absorbers")}."
+}
+
+fn swap_note() -> Text {
+  if swapping.picked is not none {
+    return "Pick its partner. The marks show how the carries would change."
+  }
+
+  if swapping.swaps_left <= 0 { return "No swaps left until the next run." }
+  "{swapping.swaps_left.with_noun("swap", "swaps")} left. Pick a digit to move."
+}
