@@ -98,7 +98,7 @@ h1 {
   gap: 0.75rem;
 }
 
-.bench { display: grid; gap: 0.75rem; min-width: 0 }
+.bench { display: grid; gap: 0.75rem; min-width: 0; margin: 0; padding: 0 }
 
 @media (max-width: 66rem) {
   .floor { grid-template-columns: minmax(0, 1fr) }

@@ -2,9 +2,12 @@
 import icons { Icon }
 import widgets/toasts
 import ./game
+import ./views/every_digit { EveryDigit }
 import ./views/forecast_panel { ForecastPanel }
 import ./views/machine_panel { MachinePanel }
+import ./views/machine_tabs { MachineTabs }
 import ./views/shop_panel { ShopPanel }
+import ./views/sum_board { most_columns }
 import ./wording
 
 view Page() {
@@ -16,8 +19,13 @@ view Page() {
     <SaveProblems/>
     <main class="floor">
       <div class="bench">
-        <MachinePanel/>
-        <ForecastPanel/>
+        <MachineTabs>
+          <MachinePanel/>
+          <ForecastPanel/>
+          if game.balance.length() > most_columns {
+            <div class="panel"><EveryDigit number={game.balance} label="The balance"/></div>
+          }
+        </MachineTabs>
       </div>
       <ShopPanel/>
     </main>

@@ -85,3 +85,18 @@ test "the game goes on when it can't be saved, and says so" {
   expect (balance(tab), gems(tab)) == ("154", "6 gems")
   expect tab.has_text(role(:alert), "can't save")
 }
+
+test "a long balance shows both ends on the board, and every digit below" {
+  (front, back) = ("1234".repeat(8), "5680".repeat(8))
+  tab = open_game(mint_at(front + "0".repeat(1000) + back))
+  expect balance(tab) == front + back
+  expect tab.texts(css(".gap")) == ["⋯ 1,000 digits more ⋯"]
+  press(tab, 1)
+
+  // 1234 + 0865 is 2099. At the other end 5680 + 4321 is 10001, so each group carries into the
+  // next.
+  exact = "2099".repeat(8) + "0".repeat(999) + "1" + "0002".repeat(7) + "0001"
+  expect tab.texts(css(".every-digit p")) == [exact]
+  tab.click("Copy")
+  expect tab.copied() == exact
+}

@@ -17,7 +17,8 @@ pub live mint = @store.value.mint
 pub live drives = @store.value.drives
 
 // The machine on show, and what lies ahead of it.
-pub live selected: Size = 0
+var chosen: Size = 0
+pub live selected: Size = if @chosen < @mint.machines.size { @chosen } else { 0 }
 pub live machine = @mint.machines[@selected]
 pub live drive = @drives[@selected]
 pub live is_running = @drive.motor is :running(_)
@@ -34,6 +35,8 @@ fn change(make_change: pure fn(edit Works, Size, Moment) fails Refused) {
     toasts.show("The game has just moved on in another tab, so nothing was done.", kind: :warning)
   }
 }
+
+pub fn select(id: Size) { @chosen = id }
 
 pub fn play(move: Move) {
   change((works, id, now) => { _ = works.play(id, move, now) })

@@ -1,0 +1,37 @@
+import test_tabs { BrowserTab, css, wait }
+import ../helpers { balance, mint_at, open_game, press }
+
+with test_tabs
+
+fn with_two_machines(swappers: Int = 0) -> BrowserTab {
+  tab = open_game(mint_at("23455628", swappers: swappers))
+  expect tab.count(css("[role=tab] .state")) == 0
+  tab.click(css("[data-ware=machine] .price"))
+  tab
+}
+
+test "an extra machine runs beside the first, with a balance of its own" {
+  tab = with_two_machines()
+  wait(2500ms)
+  expect tab.texts(css("[role=tab] .state")) == ["Held", "4 digits"]
+  expect balance(tab) == "196"
+  tab.click(css(".name", text: "Machine 2"))
+  expect balance(tab) == "9988"
+
+  // The controls and the shop act on the machine that's on show.
+  tab.click(css("[data-ware=absorber] .price"))
+  expect balance(tab) == "9867"
+  tab.click(css("[data-ware=absorber] .price_and_tip"))
+  expect tab.texts(css("[role=tab] .state")) == ["Held", "+12 gems"]
+  tab.click(css(".name", text: "Machine 1"))
+  press(tab, 1)
+  expect balance(tab) == "887"
+}
+
+test "a digit picked on one machine isn't swapped on another" {
+  tab = with_two_machines(swappers: 1)
+  tab.click("Digit 1: 1")
+  tab.click(css(".name", text: "Machine 2"))
+  tab.click("Digit 4: 7")
+  expect balance(tab) == "1997"
+}
