@@ -100,6 +100,13 @@ h1 {
 
 .bench { display: grid; gap: 0.75rem; min-width: 0; margin: 0; padding: 0 }
 
+.counters {
+  display: grid;
+  grid-template-columns: repeat(auto-fit, minmax(min(21rem, 100%), 1fr));
+  align-items: start;
+  gap: 0.75rem;
+}
+
 @media (max-width: 66rem) {
   .floor { grid-template-columns: minmax(0, 1fr) }
 }

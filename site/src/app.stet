@@ -8,6 +8,7 @@ import ./views/machine_panel { MachinePanel }
 import ./views/machine_tabs { MachineTabs }
 import ./views/shop_panel { ShopPanel }
 import ./views/sum_board { most_columns }
+import ./views/workshop_panel { WorkshopPanel }
 import ./wording
 
 view Page() {
@@ -27,7 +28,10 @@ view Page() {
           }
         </MachineTabs>
       </div>
-      <ShopPanel/>
+      <div class="counters">
+        <ShopPanel/>
+        <WorkshopPanel/>
+      </div>
     </main>
     <toasts.ToastList/>
   </div>

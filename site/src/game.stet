@@ -5,6 +5,7 @@ import ./clockwork { Tally, Works }
 import ./forecast { look_ahead }
 import ./mint { Move, Refused }
 import ./wording
+import ./workshop { Upgrade }
 
 // Fewer presses than this at once aren't worth a word of welcome.
 const presses_worth_telling = 25
@@ -53,6 +54,12 @@ pub action linger() {
   if not @is_running { return }
   change((works, id, now) => works.linger(id, now))
   await sleep(500ms)
+}
+
+pub fn upgrade(upgrade: Upgrade) { change((works, _, _) => works.mint.upgrade(upgrade)) }
+
+pub fn set_foreman(is_on: Bool) {
+  change((works, id, _) => works.drives[id].uses_foreman = is_on)
 }
 
 pub fn hold_for_run() { change((works, id, _) => works.hold_for_run(id)) }

@@ -14,3 +14,5 @@
 .notes { display: grid; flex: 1 1 20rem; align-content: center; min-height: 2.75rem; padding-inline-start: 0.4rem }
 .notes p { margin: 0; color: var(--muted-foreground); font-size: 0.82rem }
 .notes .ready { color: var(--gold) }
+
+.foreman { margin-inline: 0.3rem; font-size: 0.9rem }

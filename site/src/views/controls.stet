@@ -31,6 +31,17 @@ pub view Controls() {
       <Icon name={icons.magnet}/>
       "Absorb"
     </button>
+    if game.mint.workshop.has_foreman() {
+      <label class="foreman">
+        <input
+          type="checkbox"
+          role="switch"
+          checked={game.drive.uses_foreman}
+          on.change={game.set_foreman(checked)}
+        />
+        "Foreman"
+      </label>
+    }
     <div class="notes">
       <p class="absorb-note" class.ready={@absorbed is not none}>
         if @absorbed is some(palindrome) {
