@@ -4,6 +4,7 @@ import widgets/toasts
 import ./clockwork { Tally, Works }
 import ./forecast { look_ahead }
 import ./mint { Move, Refused }
+import ./seeds { Seed }
 import ./wording
 import ./workshop { Upgrade }
 
@@ -55,6 +56,8 @@ pub action linger() {
   change((works, id, now) => works.linger(id, now))
   await sleep(500ms)
 }
+
+pub fn melt(seed: Seed?) { change((works, id, now) => works.melt(id, seed, now)) }
 
 pub fn upgrade(upgrade: Upgrade) { change((works, _, _) => works.mint.upgrade(upgrade)) }
 

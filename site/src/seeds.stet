@@ -28,3 +28,28 @@ fn seed_from(start: Int) -> Seed {
   number = Number.parse("{start}") else panic("a seed is negative")
   Seed.of(number) else seed_from(start + 1)
 }
+
+// `presses` is how long it takes to become a palindrome, if that's known.
+pub data Famous { digits: Text, presses: Int? }
+
+// Most of these are among the slowest numbers of their length.
+pub const famous: List<Famous> = [
+  Famous { digits: "89", presses: 24 },
+  Famous { digits: "196", presses: none },
+  Famous { digits: "10911", presses: 55 },
+  Famous { digits: "150296", presses: 64 },
+  Famous { digits: "140669390", presses: 98 },
+  Famous { digits: "10087799570", presses: 149 },
+  Famous { digits: "1600005969190", presses: 188 },
+  Famous { digits: "1186060307891929990", presses: 261 },
+]
+
+pub type SeedProblem = not_a_number | too_long | palindrome
+
+// Reads a starting number that a player has typed. A blank leaves the choice to the mint.
+pub fn read_seed(typed: Str, longest: Int) -> Seed? {
+  if typed.is_blank() { return none }
+  number = Number.parse(typed.replace(",", "").replace(" ", "")) else fail SeedProblem.not_a_number
+  if number.length() > longest { fail SeedProblem.too_long }
+  Seed.of(number) else fail SeedProblem.palindrome
+}

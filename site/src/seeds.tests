@@ -1,4 +1,5 @@
 import ./forecast { look_ahead }
+import ./helpers { coins }
 
 expect [1, 2, 3, 4, 5, 6].map(run => seed_for(0, run).text())
   == ["19", "59", "69", "79", "196", "89"]
@@ -12,3 +13,16 @@ test "every fourth run is stubborn, on every machine" {
 test "any run starts from a short number" (machine: u8, run: u32) {
   expect 2 <= seed_for(machine, Int(run) + 1).length() <= 5
 }
+
+test "each famous number takes as long as its label says" {
+  for number in famous {
+    verdict = look_ahead(coins(number.digits), 300).verdict
+    expect verdict
+      == (if number.presses is some(n) { :palindrome_in(n) } else { :none_within(300) })
+  }
+}
+
+expect read_seed("  ", 3) is none
+expect read_seed("0012", 2) == coins("12")
+expect read_seed(",", 3) fails SeedProblem.not_a_number
+expect read_seed("7", 3) fails SeedProblem.palindrome

@@ -1,3 +1,5 @@
+.panel > header .facts { margin-inline-end: auto }
+
 .works {
   display: grid;
   grid-template-columns: 14rem minmax(0, 1fr);

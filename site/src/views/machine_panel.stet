@@ -2,6 +2,7 @@
 import ../game
 import ../wording
 import ./controls { Controls }
+import ./melt { MeltButton }
 import ./showcase { Showcase }
 import ./sum_board { SumBoard }
 
@@ -15,6 +16,7 @@ pub view MachinePanel() {
         "From {wording.brief(@machine.seed)} · {wording.steps(@machine.steps)} · "
         {wording.digits(@machine.balance.length())}
       </p>
+      <MeltButton/>
     </header>
     <div class="works">
       <Showcase/>

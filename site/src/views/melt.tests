@@ -1,0 +1,62 @@
+import test_tabs { css, open_tab, role, wait }
+import ../helpers { balance, gems, mint_at, open_game, press }
+
+with test_tabs
+
+const field = "Start the next run from"
+
+test "melting starts the next run, and pays nothing" {
+  tab = open_game(mint_at("110"))
+  tab.click("Melt down")
+  expect tab.has_text(css("dialog"), "Its 110 coins will be lost")
+  expect tab.count(css("dialog input")) == 0
+  tab.click("Melt it")
+  expect (balance(tab), gems(tab), tab.count(css("dialog"))) == ("59", "0 gems", 0)
+}
+
+test "the machine waits for the answer, and then goes on as it was" {
+  was_running = each(true, false)
+  tab = open_game(mint_at("196"))
+  if was_running { tab.click("Run") }
+  tab.click("Melt down")
+  wait(1m)
+  if each(true, false) { tab.click("Keep it") } else { tab.press("escape") }
+  expect balance(tab) == "196"
+  wait(2500ms)
+  expect balance(tab) == (if was_running { "887" } else { "196" })
+}
+
+test "the question goes if another tab ends the run" {
+  tab = open_game(mint_at("110"))
+  tab.click("Melt down")
+  press(open_tab("/"), 1)
+  wait(100ms)
+  expect (balance(tab), tab.count(css("dialog"))) == ("59", 0)
+}
+
+test "the engraver explains what's wrong with a number, and then cuts a good one" {
+  tab = open_game(mint_at("196", levels: [(:engraver, 2)]))
+  tab.click("Melt down")
+  for (typed, problem) in [
+    ("-12", "Use only the digits 0 to 9."),
+    ("123456", "Your engraver can cut 5 digits at most."),
+    ("0121", "That's a palindrome already. A run has to earn one."),
+  ] {
+    tab.type(field, typed)
+    tab.click("Melt it")
+    expect tab.texts(role(:alert)) == [problem]
+  }
+
+  tab.type(field, " 10,911 ")
+  tab.click("Melt it")
+  expect balance(tab) == "10911"
+}
+
+test "the famous numbers that fit the engraver can be picked" {
+  tab = open_game(mint_at("19", levels: [(:engraver, 1)]))
+  tab.click("Melt down")
+  expect tab.texts(css(".famous strong")) == ["89", "196"]
+  tab.click(css(".famous strong", text: "89"))
+  tab.click("Melt it")
+  expect balance(tab) == "89"
+}
