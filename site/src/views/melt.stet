@@ -5,31 +5,30 @@ import ../game
 import ../seeds { SeedProblem, read_seed }
 import ../wording
 
-// The question is about one run, and goes away if another tab ends it.
-data Question { machine: Int, run: Int, was_running: Bool }
-
 pub view MeltButton() {
-  var question: Question? = none
+  var is_asking = false
+  var was_running = false
+
+  // The question is about one run, so it goes if another tab ends that.
+  task drop_question {
+    restart on game.machine.id, game.machine.run
+
+    @is_asking = false
+  }
 
   fn ask() {
-    @question = Question {
-      machine: game.machine.id,
-      run: game.machine.run,
-      was_running: game.is_running,
-    }
-
+    (@is_asking, @was_running) = (true, game.is_running)
     game.hold_for_run()
   }
 
-  fn keep(was_running: Bool) {
-    @question = none
-    if was_running and not game.is_running { game.toggle_motor() }
+  fn keep() {
+    @is_asking = false
+    if @was_running and not game.is_running { game.toggle_motor() }
   }
 
   <button class="ghost small" on.click={ask()}><Icon name={icons.flame}/>"Melt down"</button>
-  if @question is some(asked)
-      and (asked.machine, asked.run) == (game.machine.id, game.machine.run) {
-    <MeltDialog on.keep={keep(asked.was_running)} on.melt={@question = none}/>
+  if @is_asking {
+    <MeltDialog on.keep={keep()} on.melt={@is_asking = false}/>
   }
 }
 
