@@ -4,6 +4,7 @@ import widgets/toasts
 import ./game
 import ./views/every_digit { EveryDigit }
 import ./views/forecast_panel { ForecastPanel }
+import ./views/ledger_panel { LedgerPanel }
 import ./views/machine_panel { MachinePanel }
 import ./views/machine_tabs { MachineTabs }
 import ./views/shop_panel { ShopPanel }
@@ -32,6 +33,7 @@ view Page() {
         <ShopPanel/>
         <WorkshopPanel/>
       </div>
+      <LedgerPanel/>
     </main>
     <toasts.ToastList/>
   </div>
