@@ -9,6 +9,8 @@ import ../wording
 import ./coin { Coin }
 import ./every_digit { EveryDigit }
 
+const page_size = 10
+
 data Entry { machine: Int, run: Int, digits: Int, seed: Text, steps: Int, cause: Text, gems: Int }
 Entry is fields.Fields
 
@@ -33,6 +35,7 @@ fn Entry.of(bonus: Bonus) -> Entry {
 
 pub view LedgerPanel() {
   var opened: Bonus? = none
+  var query = data_table.Query { page_size }
   live ledger = game.mint.ledger
   live columns = [
     data_table.column("palindrome", "Palindrome", sortable: false, has_data: false),
@@ -43,8 +46,13 @@ pub view LedgerPanel() {
     data_table.column("gems", "Gems", numeric: true),
   ]
   live entries = @ledger.reversed().map(Entry.of)
-  live table =
-    data_table.table(@entries, entry => "{entry.machine}-{entry.run}", @columns, is_paged: false)
+  live table = data_table.table(
+    @entries,
+    entry => "{entry.machine}-{entry.run}",
+    @columns,
+    @query,
+    on.query: @query = value,
+  )
 
   <section class="panel ledger" aria-label="Ledger">
     <header>
@@ -56,7 +64,6 @@ pub view LedgerPanel() {
       label="Bonuses"
       empty="Nothing has been struck yet."
       cards={false}
-      style.max-height="26rem"
     >
       view cell(entry, field) {
         if field != "palindrome" {
@@ -70,6 +77,7 @@ pub view LedgerPanel() {
         }
       }
     </data_table.Table>
+    if @ledger.size > page_size { <data_table.Footer table={@table}/> }
     if @opened is some(bonus) { <Specimen bonus={bonus} on.close={@opened = none}/> }
   </section>
 }
