@@ -98,6 +98,8 @@ h1 {
   gap: 0.75rem;
 }
 
+.floor > .panel { grid-column: 1 / -1 }
+
 .bench { display: grid; gap: 0.75rem; min-width: 0; margin: 0; padding: 0 }
 
 .counters {

@@ -7,6 +7,7 @@ import ./views/forecast_panel { ForecastPanel }
 import ./views/ledger_panel { LedgerPanel }
 import ./views/machine_panel { MachinePanel }
 import ./views/machine_tabs { MachineTabs }
+import ./views/medal_panel { Goal, MedalPanel }
 import ./views/shop_panel { ShopPanel }
 import ./views/sum_board { most_columns }
 import ./views/workshop_panel { WorkshopPanel }
@@ -19,6 +20,7 @@ view Page() {
       <p class="gems"><Icon name={icons.gem}/>{wording.gems(game.mint.gems())}</p>
     </header>
     <SaveProblems/>
+    <Goal/>
     <main class="floor">
       <div class="bench">
         <MachineTabs>
@@ -34,6 +36,7 @@ view Page() {
         <WorkshopPanel/>
       </div>
       <LedgerPanel/>
+      <MedalPanel/>
     </main>
     <toasts.ToastList/>
   </div>

@@ -2,6 +2,7 @@
 import json { Json }
 import ./forecast { look_ahead }
 import ./machine { Bonus }
+import ./medals { Records }
 import ./mint { Mint, Move }
 import ./seeds { Seed }
 import ./shop { max_machines }
@@ -25,7 +26,9 @@ pub type Motor = running(due: Moment) | held_for_run | held
 pub data Drive { motor: Motor = :held_for_run, uses_foreman: Bool = true }
 
 // There's a drive for every machine that could be bought.
-pub data Works { mint: Mint, drives: List<Drive> } where drives.size == max_machines
+pub data Works { mint: Mint, drives: List<Drive>, records: Records = Records {} }
+  where drives.size == max_machines
+
 pub Works is Json
 
 // What the machines did by themselves.
@@ -52,6 +55,7 @@ pub fn Works.hold_for_run(edit self, id: Size) {
 // Makes a move, and gives a running machine a whole beat before its next press.
 pub fn Works.play(edit self, id: Size, move: Move, now: Moment) -> Bonus? {
   bonus = @mint.play(id, move)
+  @records.note(bonus, @mint.machines[id].balance.length())
   if move is :buy(:machine, _) { @start(@mint.machines.size - 1, now) }
   if bonus is not none {
     if @drives[id].motor != :held { @start(id, now + rest_after_bonus) }

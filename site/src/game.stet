@@ -16,6 +16,7 @@ live store = storage.slot("mint", Works(), shows_notice: false)
 pub live has_save_failed = @store.has_failed
 pub live is_save_unreadable = @store.is_unreadable
 pub live mint = @store.value.mint
+pub live records = @store.value.records
 pub live drives = @store.value.drives
 
 // The machine on show, and what lies ahead of it.
