@@ -1,9 +1,12 @@
 // The Mirror Mint, an idle game about numbers that read the same backward.
 import icons { Icon }
+import widgets/dialog
 import widgets/toasts
+import ./commands
 import ./game
 import ./views/every_digit { EveryDigit }
 import ./views/forecast_panel { ForecastPanel }
+import ./views/help { Help }
 import ./views/ledger_panel { LedgerPanel }
 import ./views/machine_panel { MachinePanel }
 import ./views/machine_tabs { MachineTabs }
@@ -13,10 +16,20 @@ import ./views/sum_board { most_columns }
 import ./views/workshop_panel { WorkshopPanel }
 import ./wording
 
+claim before game.erase() { dialog.confirm returned true }
+
 view Page() {
-  <div class="page dark">
+  <div class="page dark" on.keydown={commands.hear(event)}>
     <header class="masthead">
       <h1>"The Mirror Mint"</h1>
+      <button
+        class="ghost icon"
+        aria-label="How to play"
+        title="How to play"
+        on.click={commands.show_help(true)}
+      >
+        <Icon name={icons.circle_help}/>
+      </button>
       <p class="gems"><Icon name={icons.gem}/>{wording.gems(game.mint.gems())}</p>
     </header>
     <SaveProblems/>
@@ -38,6 +51,8 @@ view Page() {
       <LedgerPanel/>
       <MedalPanel/>
     </main>
+    if commands.shows_help { <Help on.close={commands.show_help(false)}/> }
+    <dialog.ConfirmDialog/>
     <toasts.ToastList/>
   </div>
 }

@@ -73,6 +73,11 @@ pub fn toggle_motor() {
   change((works, id, now) => if was_running { works.hold(id) } else { works.start(id, now) })
 }
 
+pub fn erase() {
+  @chosen = 0
+  @store.set(Works())
+}
+
 // A hidden tab does nothing, and catches up when it's shown. Presses go by the saved due times, so
 // two open tabs don't make the machines any faster.
 task keep_time {

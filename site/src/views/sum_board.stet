@@ -18,7 +18,6 @@ pub view SumBoard() {
     class="board"
     class.picking={swapping.picked is not none}
     style.--columns={min(@length, most_columns / 2) + 2}
-    on.keydown.escape={swapping.cancel()}
   >
     <div class="columns-row" class.is-palindrome={@total.is_palindrome()}>
       <div class="column signs" aria-hidden="true">

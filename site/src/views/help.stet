@@ -1,0 +1,59 @@
+// The rules, the keys, and a way to start the whole game again.
+import widgets/dialog
+import widgets/shortcuts
+import ../commands
+import ../game
+
+pub view Help(on.close) {
+  action ask_to_erase() {
+    skip if running
+
+    is_sure = await dialog.confirm(
+      "Erase this game?",
+      detail: "Every machine, tool, gem and medal will be lost.",
+      accept: "Erase",
+      is_destructive: true,
+    )
+
+    if is_sure {
+      game.erase()
+      await on.close()
+    }
+  }
+
+  <dialog.Dialog class="help" aria-label="How to play" on.close={on.close()}>
+    <h2 tabindex="-1" autofocus>"How to play"</h2>
+    <p>
+      "A "
+      <strong>"press"</strong>
+      " adds a balance to its own reversal: 19 + 91 = 110, and 110 + 011 = 121. "
+      "A balance that reads the same backward is a " <strong>"palindrome"</strong> ". "
+      "It pays its digits times the run's steps in gems, and a new run starts. "
+      "Every press, purchase and swap is a step."
+    </p>
+    <p>
+      <strong>"Carries"</strong>
+      " are what spoil a palindrome. Some numbers, such as 196, have carried for as long as anyone has looked. "
+      "Let them swell, since long balances buy the best tools. Tools are yours for good, and work on every machine in every run."
+    </p>
+    <p>
+      "A "
+      <strong>"price"</strong>
+      " comes off the balance. You may add a "
+      <strong>"tip"</strong>
+      " that trims what's left to a palindrome, "
+      "if the tip has at most half as many digits as the price, rounded up. So the best time to buy is soon after you can afford to."
+    </p>
+    <p>
+      "The "
+      <strong>"forecast"</strong>
+      " only knows about the presses in its range. If it finds no palindrome, one may still come. "
+      "A machine waits while your pointer moves over the shop or the forecast, and Hold stops it for as long as you like."
+    </p>
+    <shortcuts.Sheet commands={commands.all}/>
+    <footer>
+      <button class="ghost danger" on.click={ask_to_erase()}>"Erase the game"</button>
+      <button class="primary" on.click={on.close()}>"Back to the mint"</button>
+    </footer>
+  </dialog.Dialog>
+}
