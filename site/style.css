@@ -93,22 +93,29 @@ h1 {
 
 .floor {
   display: grid;
-  grid-template-columns: minmax(0, 1fr) 25rem;
+  grid-template:
+    "bench  counters" auto
+    "ledger counters" 1fr
+    "medals medals" auto
+    / minmax(0, 1fr) 25rem;
   align-items: start;
   gap: 0.75rem;
 }
 
-.floor > .panel { grid-column: 1 / -1 }
+.floor > .bench { grid-area: bench }
+.floor > .ledger { grid-area: ledger; align-self: stretch }
+.floor > .medals { grid-area: medals }
 
 .bench { display: grid; gap: 0.75rem; min-width: 0; margin: 0; padding: 0 }
 
 .counters {
   display: grid;
+  grid-area: counters;
   grid-template-columns: repeat(auto-fit, minmax(min(21rem, 100%), 1fr));
   align-items: start;
   gap: 0.75rem;
 }
 
 @media (max-width: 66rem) {
-  .floor { grid-template-columns: minmax(0, 1fr) }
+  .floor { grid-template: "bench" "counters" "ledger" "medals" / minmax(0, 1fr) }
 }

@@ -90,7 +90,7 @@ test "a long balance shows both ends on the board, and every digit below" {
   (front, back) = ("1234".repeat(8), "5680".repeat(8))
   tab = open_game(mint_at(front + "0".repeat(1000) + back))
   expect balance(tab) == front + back
-  expect tab.texts(css(".gap")) == ["⋯ 1,000 digits more ⋯"]
+  expect tab.texts(css(".gap")) == ["⋯ 1,000 more digits ⋯"]
   press(tab, 1)
 
   // 1234 + 0865 is 2099. At the other end 5680 + 4321 is 10001, so each group carries into the
@@ -99,4 +99,17 @@ test "a long balance shows both ends on the board, and every digit below" {
   expect tab.texts(css(".every-digit p")) == [exact]
   tab.click("Copy")
   expect tab.copied() == exact
+}
+
+test "the page fits a phone, and Press stays still while the balance grows" {
+  tab = open_game(
+    mint_at("9".repeat(each(2, 19, 40, 70)) + "1", absorbers: 3, swappers: 1, gems: 123_456)
+  )
+  tab.resize(360, 740)
+  tab.click("Run")
+  tab.click("Hold")
+  top = tab.bounding_box("Press").y
+  press(tab, 1)
+  expect tab.bounding_box("Press").y == top
+  expect not tab.overflows_horizontally(css("html"))
 }

@@ -19,6 +19,7 @@ pub view Coin(number: Number, carries: [Bool] = [], has_legend: Bool = true) {
   >
     <circle class="edge" r="109"/>
     <circle class="face" r="106"/>
+    <path class="sheen" d="M -106 0 A 106 106 0 0 1 106 0 A 160 160 0 0 0 -106 0"/>
     <circle class="beads" r="88" pathLength="240"/>
     for turn in 0..12 {
       <ellipse class="lathe" rx="85" ry="34" transform="rotate({turn * 15})"/>
@@ -34,7 +35,6 @@ pub view Coin(number: Number, carries: [Bool] = [], has_legend: Bool = true) {
     } else {
       <circle class="milling" r="98" pathLength="240"/>
     }
-    <path class="sheen" d="M -106 0 A 106 106 0 0 1 106 0 A 160 160 0 0 0 -106 0"/>
   </svg>
 }
 

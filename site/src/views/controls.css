@@ -16,3 +16,8 @@
 .notes .ready { color: var(--gold) }
 
 .foreman { margin-inline: 0.3rem; font-size: 0.9rem }
+
+@media (max-width: 44rem) {
+  .controls button { flex: 1; min-width: 0; padding-inline: 0.4rem }
+  .foreman { flex-basis: 100% }
+}

@@ -58,6 +58,8 @@ li { margin: 0 }
 
 .key { margin: 0.5rem 0 0; color: var(--muted-foreground); font-size: 0.8rem }
 
+.stubborn { color: var(--foreground) }
+
 @media (max-width: 44rem) {
   ol { min-height: calc(var(--rows) * 2.9rem) }
 

@@ -8,6 +8,9 @@ import ../wording
 // A longer balance shows half this many digits from each end.
 const most_digits = 22
 
+// A run this long gets a reminder of the ways out of it.
+const stubborn_steps = 25
+
 pub view ForecastPanel() {
   live stages = game.forecast.stages
   live scale = max(@stages.map(stage => stage.carry_count()).max() else 0, game.mint.absorbers) + 1
@@ -25,9 +28,14 @@ pub view ForecastPanel() {
       }
     </ol>
     <p class="key">
-      "Copper digits will carry. A gold tag is a way to make a palindrome there. "
-      "Choose a row to press that far and hold."
+      "Choose a row to press that far and hold. Copper digits will carry, and a gold tag is a way to make a palindrome."
+      if game.mint.absorbers > 0 { " The jade mark is as much as you can absorb." }
     </p>
+    if game.machine.steps >= stubborn_steps and game.forecast.verdict is :none_within(_) {
+      <p class="key stubborn">
+        "This one has been stubborn so far. Spend its coins in the shop, let it swell, or melt it down."
+      </p>
+    }
   </section>
 }
 

@@ -44,3 +44,9 @@ test "a long balance shows its two ends" {
   tab = open_game(mint_at("12345678901" + "0".repeat(30) + "98765432109"))
   expect column(tab, ".digits")[0] == "12345678901…98765432109"
 }
+
+test "a long run is only called stubborn while no palindrome is in sight" {
+  expect open_game(mint_at("196", steps: 24)).count(css(".stubborn")) == 0
+  expect open_game(mint_at("196", steps: 25)).count(css(".stubborn")) == 1
+  expect open_game(mint_at("19", steps: 25)).count(css(".stubborn")) == 0
+}

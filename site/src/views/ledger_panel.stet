@@ -26,7 +26,7 @@ fn Entry.of(bonus: Bonus) -> Entry {
     machine: bonus.machine,
     run: bonus.run,
     digits: bonus.palindrome.length(),
-    seed: bonus.seed.text(),
+    seed: wording.brief(bonus.seed, room: 20),
     steps: bonus.steps,
     cause: cause_text(bonus.cause),
     gems: bonus.gems(),
@@ -86,7 +86,7 @@ view Specimen(bonus: Bonus, on.close) {
   <dialog.Dialog class="specimen" aria-label="A struck coin" on.close={on.close()}>
     <div class="large"><Coin number={bonus.palindrome}/></div>
     <p class="story">
-      "Machine {bonus.machine + 1} struck this from {bonus.seed} in {wording.steps(bonus.steps)}, "
+      "Machine {bonus.machine + 1} struck this from {wording.brief(bonus.seed, room: 20)} in {wording.steps(bonus.steps)}, "
       "for {wording.gems(bonus.gems())}."
     </p>
     <EveryDigit number={bonus.palindrome} label="The palindrome"/>

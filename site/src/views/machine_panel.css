@@ -7,10 +7,6 @@
   gap: 1rem;
 }
 
-@media (max-width: 44rem) {
-  .works { grid-template-columns: minmax(0, 1fr); gap: 0 }
-}
-
 .beat {
   height: 3px;
   margin-block: 0.6rem 0.8rem;
@@ -26,3 +22,11 @@
 }
 
 @keyframes close-in { to { transform: scaleX(0) } }
+
+/* On a phone the sum changes height, so it goes below the buttons, which have to stay still. */
+@media (max-width: 44rem) {
+  .machine { display: grid; grid-template-columns: minmax(0, 1fr) }
+  .works { display: contents }
+  .works :global(.board) { order: 1; margin-top: 0.5rem }
+  .panel > header .facts { order: 1; flex-basis: 100%; font-size: 0.78rem }
+}

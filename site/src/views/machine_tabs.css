@@ -1,6 +1,6 @@
 .machine-tabs {
   display: grid;
-  grid-template-columns: repeat(auto-fill, minmax(7rem, 1fr));
+  grid-template-columns: repeat(auto-fill, minmax(min(8.2rem, 31%), 1fr));
   gap: 0.4rem;
   margin: 0;
   padding: 0;

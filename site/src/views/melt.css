@@ -2,3 +2,4 @@
 .famous strong { font-family: var(--font-digits) }
 input { font-family: var(--font-digits) }
 p { margin: 0 }
+.famous small { color: var(--muted-foreground) }

@@ -10,6 +10,7 @@
 .struck { box-shadow: 0 0 40px #f0c86866; animation: strike 900ms cubic-bezier(0.2, 0.8, 0.3, 1) }
 
 figcaption {
+  position: relative;
   display: grid;
   margin: 0;
   color: var(--muted-foreground);
@@ -25,6 +26,12 @@ figcaption {
 /* The coin turns over, and looks the same from behind. */
 @keyframes strike {
   from { box-shadow: 0 0 120px 30px #f0c868aa; transform: scale(1.15) rotateY(360deg) }
+}
+
+@media (max-width: 44rem) {
+  .showcase { grid-template-columns: 7.5rem minmax(0, 1fr); align-items: center }
+  figcaption { white-space: normal }
+  .figure { font-size: 0.95rem }
 }
 
 @media (prefers-reduced-motion: reduce) {

@@ -7,12 +7,14 @@
 
 /* Every size follows from the width of one column, which shrinks as the balance grows. */
 .columns-row {
-  --width: clamp(15px, 100cqi / var(--columns) - 0.1px, 56px);
+  --width: clamp(15px, 100cqi / var(--columns) - 0.1px, var(--widest, 56px));
   display: flex;
   flex-wrap: wrap;
   justify-content: end;
   font: calc(var(--width) * 0.8 + 1px) / 1 var(--font-digits);
 }
+
+.folded .columns-row { --widest: 25px; max-width: calc(var(--width) * var(--columns) + 1px) }
 
 .column {
   display: grid;
@@ -70,4 +72,8 @@
   color: var(--muted-foreground);
   font: 0.8rem / 1.6rem var(--font-sans);
   text-align: center;
+}
+
+@media (max-width: 44rem) {
+  .board { min-height: 0 }
 }

@@ -8,16 +8,22 @@ import ../wording
 // A longer balance shows half this many columns from each end.
 pub const most_columns = 64
 
+// A longer balance is folded in half, onto two lines.
+const longest_line = 20
+
 pub view SumBoard() {
   live balance = game.stage.balance
   live total = add_reversal(@balance).total
   live length = @balance.length()
-  live hidden = @length - most_columns
+  live places = wording.end_places(@length, most_columns)
+  live hidden = @length - @places.size
+  live first_line = if @length > longest_line { @places.size.ceil_div(2) } else { @length }
 
   <div
     class="board"
     class.picking={swapping.picked is not none}
-    style.--columns={min(@length, most_columns / 2) + 2}
+    style.--columns={@first_line + 2}
+    class.folded={@length > longest_line}
   >
     <div class="columns-row" class.is-palindrome={@total.is_palindrome()}>
       <div class="column signs" aria-hidden="true">
@@ -36,10 +42,10 @@ pub view SumBoard() {
           if @total.length() > @length { "1" }
         </span>
       </div>
-      for i, place in wording.end_places(@length, most_columns) key i {
-        if i == most_columns / 2 {
+      for i, place in @places key i {
+        if i == @first_line {
           <p class="gap">
-            if @hidden > 0 { "⋯ {wording.digits(@hidden)} more ⋯" }
+            if @hidden > 0 { "⋯ {@hidden.with_noun("more digit", "more digits")} ⋯" }
           </p>
         }
         <Column place={place} total={@total.digits[place]}/>
