@@ -22,6 +22,9 @@
   --primary: #f0c868;
   --primary-text: #f0c868;
   --sidebar: #122220;
+  --selected: #203a36;
+  --destructive: #ff9185;
+  --destructive-foreground: #2a0b07;
   --primary-foreground: #241a05;
   --font-heading: "Iowan Old Style", "Palatino Linotype", Palatino, Georgia, serif;
   --font-digits: ui-monospace, "SF Mono", Menlo, Consolas, "Liberation Mono", monospace;

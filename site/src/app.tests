@@ -1,5 +1,6 @@
 import test_tabs { css, open_tab, role, wait }
 import ./helpers { balance, gems, mint_at, open_game, press, row }
+import ./workshop { Upgrade }
 
 with test_tabs
 
@@ -112,4 +113,14 @@ test "the page fits a phone, and Press stays still while the balance grows" {
   press(tab, 1)
   expect tab.bounding_box("Press").y == top
   expect not tab.overflows_horizontally(css("html"))
+}
+
+test "a balance of 50,000 digits is pressed exactly, and survives a reload" {
+  levels: List<(Upgrade, Int)> = [(:spyglass, 4), (:foreman, 1)]
+  tab = open_game(mint_at("5680".repeat(12_500), absorbers: 30, swappers: 4, levels: levels))
+
+  // 5680 + 0865 is 6545, and 6545 + 5456 is 12001, so each group carries into the next.
+  press(tab, 2)
+  tab.reload()
+  expect tab.texts(css(".every-digit p")) == ["1" + "2002".repeat(12_499) + "2001"]
 }

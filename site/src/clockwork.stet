@@ -57,10 +57,12 @@ pub fn Works.play(edit self, id: Size, move: Move, now: Moment) -> Bonus? {
   bonus = @mint.play(id, move)
   @records.note(bonus, @mint.machines[id].balance.length())
   if move is :buy(:machine, _) { @start(@mint.machines.size - 1, now) }
-  if bonus is not none {
-    if @drives[id].motor != :held { @start(id, now + rest_after_bonus) }
-  } else if @drives[id].motor is :running(_) {
-    @start(id, now)
+  rest = if bonus is none { 0s } else { rest_after_bonus }
+  match @drives[id].motor {
+    // A machine that's still catching up keeps the presses that it's owed.
+    :running(due) => @start(id, min(due, now) + rest)
+    :held_for_run => if bonus is not none { @start(id, now + rest) }
+    :held => {}
   }
 
   bonus

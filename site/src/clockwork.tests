@@ -94,3 +94,10 @@ test "lingering puts off the next press, but loses none that are owed" {
   works.linger(0, now + 29s)
   expect works.run_until(now + 29s).presses == 11
 }
+
+test "a move takes the place of one press, and doesn't cancel the others that are owed" {
+  now = Clock.now()
+  var works = running(mint_at("196"), now)
+  _ = works.play(0, :press, now + 24s)
+  expect works.run_until(now + 24s).presses == 9
+}

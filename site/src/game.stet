@@ -94,8 +94,13 @@ task keep_time {
       tally = Tally {}
     }
 
-    await sleep(50ms)
+    await sleep(breather())
   }
+}
+
+// Longer balances take longer to save and draw, so their presses are made in larger, rarer batches.
+fn breather() -> Duration {
+  50ms + Duration.from_ms(@mint.machines.sum(one => one.balance.length()) / 100)
 }
 
 fn welcome_back(tally: Tally) {
