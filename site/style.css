@@ -122,3 +122,9 @@ h1 {
 @media (max-width: 66rem) {
   .floor { grid-template: "bench" "counters" "ledger" "medals" / minmax(0, 1fr) }
 }
+
+@media (max-width: 30rem) {
+  .masthead { gap: 0 }
+  h1 { font-size: 1.15rem }
+  .gems { padding-inline: 0.6em; font-size: 0.85rem }
+}

@@ -2,6 +2,7 @@
 import icons { Icon }
 import widgets/dialog
 import widgets/toasts
+import ./chimes
 import ./commands
 import ./game
 import ./views/every_digit { EveryDigit }
@@ -20,18 +21,7 @@ claim before game.erase() { dialog.confirm returned true }
 
 view Page() {
   <div class="page dark" on.keydown={commands.hear(event)}>
-    <header class="masthead">
-      <h1>"The Mirror Mint"</h1>
-      <button
-        class="ghost icon"
-        aria-label="How to play"
-        title="How to play"
-        on.click={commands.show_help(true)}
-      >
-        <Icon name={icons.circle_help}/>
-      </button>
-      <p class="gems"><Icon name={icons.gem}/>{wording.gems(game.mint.gems())}</p>
-    </header>
+    <Masthead/>
     <SaveProblems/>
     <Goal/>
     <main class="floor">
@@ -55,6 +45,30 @@ view Page() {
     <dialog.ConfirmDialog/>
     <toasts.ToastList/>
   </div>
+}
+
+view Masthead() {
+  <header class="masthead">
+    <h1>"The Mirror Mint"</h1>
+    <button
+      class="ghost icon"
+      aria-label="Chimes"
+      title="Chimes"
+      aria-pressed={chimes.is_on}
+      on.click={chimes.toggle()}
+    >
+      <Icon name={if chimes.is_on { icons.volume_2 } else { icons.volume_x }}/>
+    </button>
+    <button
+      class="ghost icon"
+      aria-label="How to play"
+      title="How to play"
+      on.click={commands.show_help(true)}
+    >
+      <Icon name={icons.circle_help}/>
+    </button>
+    <p class="gems"><Icon name={icons.gem}/>{wording.gems(game.mint.gems())}</p>
+  </header>
 }
 
 view SaveProblems() {

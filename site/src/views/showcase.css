@@ -23,6 +23,12 @@ figcaption {
 .paid .figure { color: var(--gold) }
 .paid strong { color: var(--jade) }
 
+/* An animation only starts again when its name changes, so odd and even steps each have one. */
+.step-0 { animation: stamp-even 220ms ease-out }
+.step-1 { animation: stamp-odd 220ms ease-out }
+@keyframes stamp-even { from { transform: scale(0.95) } }
+@keyframes stamp-odd { from { transform: scale(0.95) } }
+
 /* The coin turns over, and looks the same from behind. */
 @keyframes strike {
   from { box-shadow: 0 0 120px 30px #f0c868aa; transform: scale(1.15) rotateY(360deg) }
@@ -35,5 +41,5 @@ figcaption {
 }
 
 @media (prefers-reduced-motion: reduce) {
-  .struck { animation: none }
+  .mount { animation: none }
 }

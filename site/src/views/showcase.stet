@@ -9,7 +9,7 @@ pub view Showcase() {
     if game.machine.fresh_bonus() is some(bonus) {
       <Struck key={(bonus.machine, bonus.run)} bonus={bonus}/>
     } else {
-      <div class="mount" style.scale={swell(game.balance.length())}>
+      <div class="mount step-{game.machine.steps % 2}" style.scale={swell(game.balance.length())}>
         <Coin number={game.balance} carries={game.stage.carries}/>
       </div>
       <figcaption>
@@ -18,6 +18,11 @@ pub view Showcase() {
       </figcaption>
     }
   </figure>
+  <p class="sr-only" role="status">
+    if game.machine.last_bonus is some(bonus) {
+      "Run {bonus.run} paid {wording.gems(bonus.gems())} for {wording.brief(bonus.palindrome)}."
+    }
+  </p>
 }
 
 // The coin grows with the balance, and fills its mount at a hundred digits.

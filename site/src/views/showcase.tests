@@ -9,6 +9,7 @@ test "the palindrome is on show in gold until the next run takes a step" {
   press(tab, 2)
   expect tab.texts(css(".showcase figcaption > *")) == ["121", "3 digits × 2 steps = 6 gems"]
   expect tab.count(css(".showcase .gold")) == 1
+  expect tab.texts(css(".machine [role=status]")) == ["Run 1 paid 6 gems for 121."]
   press(tab, 1)
   expect tab.texts(css(".showcase figcaption > *")) == ["154", "coins"]
   expect tab.count(css(".showcase .gold")) == 0
