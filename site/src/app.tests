@@ -124,3 +124,12 @@ test "a balance of 50,000 digits is pressed exactly, and survives a reload" {
   tab.reload()
   expect tab.texts(css(".every-digit p")) == ["1" + "2002".repeat(12_499) + "2001"]
 }
+
+test "clicking about at random breaks nothing" {
+  set_time_limit(2m)
+  levels: List<(Upgrade, Int)> = [(:engraver, 2), (:foreman, 1)]
+  tab = open_game(mint_at("10755470913", absorbers: 3, swappers: 2, gems: 900, levels: levels))
+  tab.run_random_steps(150)
+  tab.reload()
+  expect not tab.has_text(css("body"), "couldn't be read")
+}

@@ -5,7 +5,7 @@ import ./swapping
 
 pub type Action = press | toggle_motor | absorb | next_machine | cancel_swap | help
 
-pub const all: List<Command<Action>> = [
+pub live all: List<Command<Action>> = [
   Command { id: :press, label: "Press", keys: "p" },
   Command { id: :toggle_motor, label: "Hold or run the machine", keys: "h" },
   Command { id: :absorb, label: "Absorb the carries", keys: "a" },
@@ -20,7 +20,7 @@ var listener = shortcuts.Listener()
 pub fn show_help(is_shown: Bool) { @shows_help = is_shown }
 
 pub fn hear(key: KeyEvent) {
-  wanted = @listener.press(key, all) else return
+  wanted = @listener.press(key, @all) else return
 
   // Holding P down cranks the machine, but no other key should repeat.
   if key.repeat and wanted != :press { return }

@@ -2,7 +2,7 @@
 import json { Json }
 import ./forecast { Stage }
 import ./machine { Bonus, Count, Machine, pays_once }
-import ./number { Number }
+import ./number { Number, worth }
 import ./seeds { Seed }
 import ./shop { Terms, Ware }
 import ./sum { add_reversal, add_without_carries }
@@ -77,6 +77,23 @@ pub fn Mint.absorbed(self, stage: Stage) -> Number? {
 // The balance that a move would leave on a machine, or none if the move isn't allowed. The page's
 // previews come from here too, so they can't disagree with the move itself.
 pub fn Mint.outcome(self, id: Size, move: Move) -> Number? {
+  // A press is always allowed, and is exact.
+  claim if move == :press and id < @machines.size {
+    before = @machines[id].balance
+    result is some(after) and after.value() == before.value() + worth(before.digits.reversed())
+  }
+
+  // Paying the price alone takes just that, and is only refused to someone who hasn't got it.
+  claim if move is :buy(ware, :price) and id < @machines.size and @price(ware) is some(price) {
+    left = @machines[id].balance.value() - price.value()
+    if result is some(after) { after.value() == left } else { left < 0 }
+  }
+
+  // Nobody gives up coins to a tip or to the absorbers without getting a palindrome for it.
+  claim if move is :absorb | :buy(_, :price_and_tip) and result is some(after) {
+    after.is_palindrome()
+  }
+
   balance = (try @machines.get(id)).balance
   match move {
     :press => add_reversal(balance).total
@@ -88,6 +105,7 @@ pub fn Mint.outcome(self, id: Size, move: Move) -> Number? {
 
 // Makes a move on a machine, and returns the bonus if it paid one.
 pub fn Mint.play(edit self, id: Size, move: Move) -> Bonus? {
+  // A move that's refused changes nothing. One that's made pays just when it leaves a palindrome.
   claim fails == ((old self).outcome(id, move) is none)
   claim if fails { identical(self, old self) }
   claim if succeeds and (old self).outcome(id, move) is some(balance) {
@@ -100,6 +118,8 @@ pub fn Mint.play(edit self, id: Size, move: Move) -> Bonus? {
     }
   }
 
+  // Nobody pays without getting what they paid for, and no other machine is touched.
+  claim if succeeds and move is :buy(ware, _) { @owned(ware) == (old self).owned(ware) + 1 }
   claim every other, machine in old @machines { other == id or @machines[other] == machine }
 
   balance = @outcome(id, move) else fail Refused {}

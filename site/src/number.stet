@@ -46,6 +46,12 @@ pub fn Number.zero() -> Number { Number { digits: [0] } }
 
 // Reads plain digits, such as "196". Anything else gives none.
 pub fn Number.parse(text: Str) -> Number? {
+  claim (result is none) == (text.is_empty() or any byte in text.bytes { byte is not '0'..='9' })
+  claim if result is some(number) and text[0] != '0' {
+    number.digits.size == text.size
+      and every i, digit in number.digits { '0' + digit == text[text.size - 1 - i] }
+  }
+
   if text.is_empty() { return none }
   var digits = List<Digit>()
   for byte in reverse text.bytes {
