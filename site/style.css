@@ -10,6 +10,13 @@
   --silver: #9fb8bd;
   --brass: #8a7440;
   --well: #0a1413;
+  --font-heading: "Iowan Old Style", "Palatino Linotype", Palatino, Georgia, serif;
+  --font-digits: ui-monospace, "SF Mono", Menlo, Consolas, "Liberation Mono", monospace;
+  --radius: 10px;
+}
+
+/* The page is always dark, and these turn the look's dark grays to green baize. */
+:root:has(.dark) {
   --background: #0b1716;
   --card: #122220;
   --popover: #172b28;
@@ -20,15 +27,7 @@
   --foreground: #f1ebdb;
   --muted-foreground: #a3b5b0;
   --primary: #f0c868;
-  --primary-text: #f0c868;
-  --sidebar: #122220;
-  --selected: #203a36;
-  --destructive: #ff9185;
-  --destructive-foreground: #2a0b07;
   --primary-foreground: #241a05;
-  --font-heading: "Iowan Old Style", "Palatino Linotype", Palatino, Georgia, serif;
-  --font-digits: ui-monospace, "SF Mono", Menlo, Consolas, "Liberation Mono", monospace;
-  --radius: 10px;
   color-scheme: dark;
 }
 

@@ -14,5 +14,6 @@
 .large { width: min(20rem, 45vh, 100%); margin-inline: auto; border-radius: 50%; box-shadow: 0 0 40px #f0c86844 }
 .story { margin-block: 1rem 0.5rem; text-align: center }
 
-/* The table takes its colors from the page, and here it stands on a panel. */
-.ledger { --background: var(--card) }
+/* The table takes the color of the page, and here it stands on a panel. */
+.ledger :global(:is(th, td)) { background: var(--card) }
+.pages { margin-top: 0.6rem }

@@ -77,7 +77,7 @@ pub view LedgerPanel() {
         }
       }
     </data_table.Table>
-    if @ledger.size > page_size { <data_table.Footer table={@table}/> }
+    if @ledger.size > page_size { <data_table.Footer class="pages" table={@table}/> }
     if @opened is some(bonus) { <Specimen bonus={bonus} on.close={@opened = none}/> }
   </section>
 }

@@ -13,8 +13,10 @@ pub view Goal() {
   task announce {
     restart on @won
 
-    for medal in @won {
-      if not @announced.has(medal) { toasts.show("Medal won: {medal.title}", kind: :success) }
+    titles = @won.filter(medal => not @announced.has(medal)).map(medal => medal.title)
+    if not titles.is_empty() {
+      heading = if titles.size == 1 { "Medal won" } else { "Medals won" }
+      toasts.show("{heading}: {titles.join(", ")}", kind: :success)
     }
 
     @announced = @won

@@ -10,6 +10,7 @@ test "the goal moves on as medals are won, and each is announced once" {
   expect tab.count(css(".toast"), showing: "Medal won: First reflection") == 1
   expect tab.texts(css(".goal strong")) == ["Small change."]
   tab.click(css("[data-ware=swapper] .price_and_tip"))
+  expect tab.is_visible("Medals won: Small change, Exact change")
   press(tab, 5)
   tab.reload()
   expect tab.count(css(".toast")) == 0
