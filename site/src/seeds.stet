@@ -1,5 +1,6 @@
 // The numbers that runs start from.
 import random
+import ./forecast { look_ahead }
 import ./number { Number }
 
 // A run can't start on a palindrome, or its bonus would be for nothing.
@@ -11,6 +12,9 @@ const opening = [19, 59, 69, 79, 196, 89]
 // No palindrome has ever been found by pressing any of these.
 const stubborn = [879, 1997, 7059, 196, 10553, 10563, 10577]
 
+// A run that pays in this many presses is over before there's anything to decide.
+const too_quick = 3
+
 // Machines are counted from 0, and runs from 1. Every fourth run is a stubborn one, so that there's
 // always a fortune on the way.
 pub fn seed_for(machine: Int, run: Int) -> Seed {
@@ -20,7 +24,10 @@ pub fn seed_for(machine: Int, run: Int) -> Seed {
   }
 
   var dice = random.new(u64.wrap(run *% 16 +% machine))
-  seed_from(100 + dice.below(9900))
+  loop {
+    seed = seed_from(100 + dice.below(9900))
+    if look_ahead(seed, too_quick).verdict is :none_within(_) { return seed }
+  }
 }
 
 // Two neighbors above 9 are never both palindromes, so this moves on by one at most.

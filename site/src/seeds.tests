@@ -26,3 +26,7 @@ expect read_seed("  ", 3) is none
 expect read_seed("0012", 2) == coins("12")
 expect read_seed(",", 3) fails SeedProblem.not_a_number
 expect read_seed("7", 3) fails SeedProblem.palindrome
+
+test "after the opening, no run pays by itself in three presses" (machine: u8, run: u16) {
+  expect look_ahead(seed_for(machine, Int(run) + 7), 3).verdict == :none_within(3)
+}
