@@ -46,7 +46,7 @@ view Row(presses: Int, stage: Stage, scale: Int) {
     class="plain stage"
     class.palindrome={@is_palindrome}
     disabled={presses == 0}
-    on.click={game.press_ahead(presses)}
+    on.click={if event.click_count < 2 { game.press_ahead(presses) }}
   >
     <span class="when">
       if presses == 0 { "Now" } else { "+{presses}" }

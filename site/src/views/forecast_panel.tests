@@ -40,6 +40,12 @@ test "choosing a row presses that far and holds" {
   expect balance(tab) == "7436"
 }
 
+test "a double click on a row doesn't overshoot it" {
+  tab = open_game(mint_at("196"))
+  tab.double_click(css("li:nth-child(2) .stage"))
+  expect balance(tab) == "887"
+}
+
 test "a long balance shows its two ends" {
   tab = open_game(mint_at("12345678901" + "0".repeat(30) + "98765432109"))
   expect column(tab, ".digits")[0] == "12345678901…98765432109"

@@ -28,7 +28,8 @@ pub view ShopPanel() {
 view Shelf(ware: Ware) {
   live price = game.mint.price(ware)
 
-  <li class="shelf" data-ware={ware.name}>
+  // The shelf takes the focus when the offer that had it goes.
+  <li class="shelf" data-ware={ware.name} tabindex="-1">
     <h3>
       match ware {
         :absorber => <Icon name={icons.magnet}/>

@@ -13,6 +13,7 @@ test "an offer says what it leaves and where that leads, and it's right" {
     == ["Carry absorber:", "Pay 121", "Leaves 75", "A palindrome in 2 presses"]
   tab.click(css("[data-ware=absorber] .price"))
   expect (balance(tab), gems(tab)) == ("75", "0 gems")
+  expect tab.is_focused(css("[data-ware=absorber]"))
   expect tab.texts(css(".owned")) == ["1 owned", "0 owned", "1 owned"]
   press(tab, 2)
   expect gems(tab) == "9 gems"
