@@ -28,6 +28,16 @@ test "the board shows the reversal, the carries and the total" {
   expect tab.texts(css(".facts")) == ["From 59 · 1 step · 3 digits"]
 }
 
+test "a carry out of the last column lengthens the total, on one line or two" {
+  short = open_game(mint_at("4975"))
+  expect (row(short, ".total"), row(short, ".carry"), row(short, ".carries .tile"))
+    == ("10769", "111", "497")
+
+  long = open_game(mint_at("9" + "0".repeat(19) + "8"))
+  expect row(long, ".total") == "17" + "0".repeat(18) + "17"
+  expect row(long, ".gap ~ .column .tile") == "0000000008"
+}
+
 test "the machine waits for the first run, then runs by itself until it's held" {
   tab = open_tab("/")
   wait(10s)

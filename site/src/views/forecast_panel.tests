@@ -56,3 +56,8 @@ test "a long run is only called stubborn while no palindrome is in sight" {
   expect open_game(mint_at("196", steps: 25)).count(css(".stubborn")) == 1
   expect open_game(mint_at("19", steps: 25)).count(css(".stubborn")) == 0
 }
+
+test "a nine that only carries because of its neighbor is marked on that side alone" {
+  tab = open_game(mint_at("4975"))
+  expect tab.texts(css("li:first-child .carries")) == ["4", "9", "7"]
+}

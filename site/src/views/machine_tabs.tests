@@ -4,7 +4,7 @@ import ../helpers { balance, mint_at, open_game, press }
 with test_tabs
 
 fn with_two_machines(swappers: Int = 0) -> BrowserTab {
-  tab = open_game(mint_at("23455628", swappers: swappers))
+  tab = open_game(mint_at("23455628", swappers: swappers, levels: [(:foreman, 1)]))
   expect tab.count(css("[role=tab] .state")) == 0
   tab.click(css("[data-ware=machine] .price"))
   tab
@@ -34,4 +34,26 @@ test "a digit picked on one machine isn't swapped on another" {
   tab.click(css(".name", text: "Machine 2"))
   tab.click("Digit 4: 7")
   expect balance(tab) == "1997"
+}
+
+test "melting and the foreman's switch belong to the machine on show" {
+  tab = with_two_machines()
+  tab.click(css(".name", text: "Machine 2"))
+  tab.click("Foreman")
+  tab.click("Melt down")
+  tab.click("Melt it")
+  expect tab.texts(css(".machine h2")) == ["Run 2"] and not tab.is_checked("Foreman")
+  tab.click(css(".name", text: "Machine 1"))
+  expect balance(tab) == "196" and tab.is_checked("Foreman")
+}
+
+test "the ledger tells two machines' first runs apart" {
+  tab = with_two_machines()
+  tab.click(css("[data-ware=swapper] .price_and_tip"))
+  tab.click(css(".name", text: "Machine 2"))
+  press(tab, 1)
+  tab.click(css("[data-ware=absorber] .price_and_tip"))
+
+  // 196 less 33 is trimmed to 161, and 9988 less 121 to 9779.
+  expect tab.texts(css(".ledger tbody button")) == ["9779", "161"]
 }

@@ -1,7 +1,6 @@
 ul { margin: 0; padding: 0; list-style: none }
 
 .shelf { margin: 0; padding-block: 0.7rem; border-top: 1px solid var(--border) }
-.shelf:focus:not(:focus-visible) { outline: none }
 .shelf:last-child { padding-bottom: 0 }
 
 h3 { display: flex; align-items: center; gap: 0.45rem; margin: 0; font: 600 1rem var(--font-sans) }

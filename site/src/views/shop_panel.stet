@@ -28,8 +28,7 @@ pub view ShopPanel() {
 view Shelf(ware: Ware) {
   live price = game.mint.price(ware)
 
-  // The shelf takes the focus when the offer that had it goes.
-  <li class="shelf" data-ware={ware.name} tabindex="-1">
+  <li class="shelf" data-ware={ware.name}>
     <h3>
       match ware {
         :absorber => <Icon name={icons.magnet}/>
@@ -52,7 +51,8 @@ view Offers(ware: Ware, price: Number) {
   live plain = deal_for(game.balance, price, :price)
   live tipped = deal_for(game.balance, price, :price_and_tip)
 
-  <div class="offers">
+  // This takes the focus when the offer that had it goes.
+  <div class="offers" tabindex="-1">
     if @plain is some(deal) {
       <Offer ware={ware} terms={:price} deal={deal} label="Pay {wording.brief(price, room: 12)}"/>
       if @tipped is some(other) {

@@ -13,7 +13,7 @@ test "an offer says what it leaves and where that leads, and it's right" {
     == ["Carry absorber:", "Pay 121", "Leaves 75", "A palindrome in 2 presses"]
   tab.click(css("[data-ware=absorber] .price"))
   expect (balance(tab), gems(tab)) == ("75", "0 gems")
-  expect tab.is_focused(css("[data-ware=absorber]"))
+  expect tab.is_focused(css("[data-ware=absorber] .offers"))
   expect tab.texts(css(".owned")) == ["1 owned", "0 owned", "1 owned"]
   press(tab, 2)
   expect gems(tab) == "9 gems"
@@ -49,6 +49,7 @@ test "what can't be afforded has no button, and shows its price" {
   tab = open_game(mint_at("120"))
   expect tab.count(css("[data-ware=absorber] button")) == 0
   expect shelf(tab, "absorber", ".note") == ["Costs 121 (3 digits)"]
+  expect tab.attribute(css("[data-ware=absorber] progress"), "value") == "2"
   expect shelf(tab, "machine", ".note") == ["Costs 23455432 (8 digits)"]
 }
 
@@ -69,4 +70,12 @@ test "the machine waits while the pointer moves in the shop, but not for ever" {
   expect balance(tab) == "196"
   wait(3100ms)
   expect balance(tab) == "887"
+}
+
+test "an offer looks as far ahead as the forecast does" {
+  // Paying 33 leaves 79, which takes six presses.
+  expect shelf(open_game(mint_at("112")), "swapper", ".price .leads")
+    == ["No palindrome in the next 4 presses"]
+  expect shelf(open_game(mint_at("112", levels: [(:spyglass, 1)])), "swapper", ".price .leads")
+    == ["A palindrome in 6 presses"]
 }

@@ -15,8 +15,9 @@ test "the palindrome is on show in gold until the next run takes a step" {
   expect tab.count(css(".showcase .gold")) == 0
 }
 
-test "the coin has a copper petal for each carry" {
+test "the coin has its leading digits on the left, and a copper petal for each carry" {
   tab = open_game(mint_at("13783"))
+  expect tab.texts(css(".showcase text[x^='-']")).sorted() == ["1", "3"]
   copper = tab.attribute(css(".showcase .carrying"), "d") else ""
   silver = tab.attribute(css(".showcase .petals:not(.carrying)"), "d") else ""
   expect (copper.bytes.count(c => c == 'M'), silver.bytes.count(c => c == 'M')) == (3, 2)
