@@ -2,6 +2,7 @@
 import icons { Icon }
 import widgets/dialog
 import widgets/toasts
+import widgets/tooltips
 import ./chimes
 import ./commands
 import ./game
@@ -44,6 +45,7 @@ view Page() {
     if commands.shows_help { <Help on.close={commands.show_help(false)}/> }
     <dialog.ConfirmDialog/>
     <toasts.ToastList/>
+    <tooltips.Tooltips/>
   </div>
 }
 
@@ -53,7 +55,7 @@ view Masthead() {
     <button
       class="ghost icon"
       aria-label="Chimes"
-      title="Chimes"
+      data-tip="Play each palindrome as a tune"
       aria-pressed={chimes.is_on}
       on.click={chimes.toggle()}
     >
@@ -62,7 +64,8 @@ view Masthead() {
     <button
       class="ghost icon"
       aria-label="How to play"
-      title="How to play"
+      data-tip="How to play"
+      data-tip-keys="?"
       on.click={commands.show_help(true)}
     >
       <Icon name={icons.circle_help}/>

@@ -66,6 +66,15 @@ test "the presses missed while the tab was hidden are made up for, and reported"
   expect tab.is_visible("While you were away, the mint made 297 presses and paid 64 gems.")
 }
 
+test "a running machine goes on while the page is closed" {
+  first = open_tab("/")
+  first.click("Run")
+  first.close()
+  wait(8s)
+  tab = open_tab("/")
+  expect (balance(tab), gems(tab)) == ("59", "6 gems")
+}
+
 test "two tabs share one game, and don't press twice or pay twice" {
   first = open_tab("/")
   second = open_tab("/")

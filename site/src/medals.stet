@@ -25,7 +25,7 @@ pub table Medal    | title: Str               | task: Str {
 pub data Records {
   bonuses: Count = 0,
   longest_palindrome: Count = 0,
-  longest_balance: Count = 0,
+  longest_balance: Count = 2,  // Everyone starts with 19.
   causes: Set<Cause> = Set(),
 }
 
