@@ -1,9 +1,10 @@
 import big
 import ./helpers { coins }
 
+// Gives up after 300 presses, since some numbers may go on for ever.
 fn presses_to_palindrome(start: Str) -> (Int, Text) {
   var balance = coins(start), presses = 0
-  while not balance.is_palindrome() {
+  while presses < 300 and not balance.is_palindrome() {
     balance = add_reversal(balance).total
     presses += 1
   }
