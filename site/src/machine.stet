@@ -35,6 +35,14 @@ pub type Machine {
   // A palindrome is never left standing, unpaid or ready to be paid again.
   claim not @balance.is_palindrome()
   claim every method { pays_once(old self, self) }
+  // Nothing takes back a step or a swap, or moves the balance without counting a step.
+  claim every method {
+    if @run == old @run and self != old self {
+      @steps > old @steps and @swaps_used >= old @swaps_used and @seed == old @seed
+    }
+  }
+  // However a run ends, the next inherits nothing from it.
+  claim every method { @run == old @run or @is_at_start() }
 
 pub Machine is Json
 
@@ -48,7 +56,14 @@ pub spec fn pays_once(before: Machine, after: Machine) -> Bool {
     and after.gems_earned == before.gems_earned + bonus.palindrome.length() * bonus.steps
 }
 
+pub spec fn Machine.is_at_start(self) -> Bool {
+  @steps == 0 and @swaps_used == 0 and @balance == @seed
+}
+
 pub fn Machine.new(id: Count) -> Machine {
+  claim result.id == id and result.run == 1 and result.is_at_start()
+  claim result.gems_earned == 0 and result.last_bonus is none
+
   seed = seed_for(id, 1)
   Machine { id, run: 1, seed, balance: seed }
 }
@@ -60,10 +75,18 @@ pub fn Machine.step_to(edit self, take balance: Number, cause: Cause) -> Bonus? 
     some(bonus) => bonus.palindrome == old balance
       and bonus.machine == @id
       and bonus.run == old @run
+      and bonus.seed == old @seed
       and bonus.steps == old @steps + 1
+      and bonus.cause == cause
       and @run == old @run + 1
       and @gems_earned == old @gems_earned + bonus.palindrome.length() * bonus.steps
-    none => @balance == old balance and @run == old @run and @gems_earned == old @gems_earned
+      and @last_bonus == bonus
+    none => @balance == old balance
+      and @run == old @run
+      and @steps == old @steps + 1
+      and @swaps_used == old @swaps_used + (if cause == :swap { 1 } else { 0 })
+      and @gems_earned == old @gems_earned
+      and @last_bonus == old @last_bonus
   }
 
   @steps += 1
@@ -83,6 +106,8 @@ pub fn Machine.step_to(edit self, take balance: Number, cause: Cause) -> Bonus? 
 // Ends the run, and starts the next from `chosen`, or else from the mint's own next number.
 pub fn Machine.restart(edit self, chosen: Seed?) {
   claim @run == old @run + 1 and @gems_earned == old @gems_earned
+  claim @last_bonus == old @last_bonus
+  claim if chosen is some(seed) { @balance == seed }
 
   @run += 1
   @seed = chosen else seed_for(@id, @run)

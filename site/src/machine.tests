@@ -28,3 +28,12 @@ test "swaps are counted afresh in each run" {
   _ = machine.step_to(coins("121"), :press)
   expect machine.swaps_used == 0
 }
+
+test "every kind of move is one step towards the bonus" {
+  var machine = Machine(0)
+  for _ in 0..2 {
+    _ = machine.step_to(coins("91"), each(Cause.press, :swap, :purchase))
+  }
+
+  expect machine.step_to(coins("6336"), :absorbers)?.gems() == 12
+}
