@@ -5,7 +5,7 @@ import ./machine { Bonus, Count, Machine, pays_once }
 import ./number { Number, worth }
 import ./seeds { Seed }
 import ./shop { Terms, Ware }
-import ./sum { add_reversal, add_without_carries }
+import ./sum { add_reversal, add_without_carries, carries_in }
 import ./workshop { Upgrade, Workshop }
 
 pub const ledger_size = 50
@@ -64,7 +64,15 @@ pub fn Mint.owned(self, ware: Ware) -> Count {
   }
 }
 
-pub fn Mint.price(self, ware: Ware) -> Number? { shop.price_of(ware, @owned(ware)) }
+pub fn Mint.price(self, ware: Ware) -> Number? {
+  claim result == match ware {
+    :absorber => shop.price_of(:absorber, @absorbers)
+    :swapper => shop.price_of(:swapper, @swappers)
+    :machine => shop.price_of(:machine, @machines.size)
+  }
+
+  shop.price_of(ware, @owned(ware))
+}
 
 pub fn Mint.swaps_left(self, id: Size) -> Int { @swappers - @machines[id].swaps_used }
 
@@ -77,6 +85,9 @@ pub fn Mint.absorbed(self, stage: Stage) -> Number? {
 // The balance that a move would leave on a machine, or none if the move isn't allowed. The page's
 // previews come from here too, so they can't disagree with the move itself.
 pub fn Mint.outcome(self, id: Size, move: Move) -> Number? {
+  claim if id >= @machines.size { result is none }
+  claim if move is :buy(ware, _) and @price(ware) is none { result is none }
+
   // A press is always allowed, and is exact.
   claim if move == :press and id < @machines.size {
     before = @machines[id].balance
@@ -87,6 +98,37 @@ pub fn Mint.outcome(self, id: Size, move: Move) -> Number? {
   claim if move is :buy(ware, :price) and id < @machines.size and @price(ware) is some(price) {
     left = @machines[id].balance.value() - price.value()
     if result is some(after) { after.value() == left } else { left < 0 }
+  }
+
+  // A tip comes on top of this ware's own price, and has at most half its digits, rounded up.
+  claim if move is :buy(ware, :price_and_tip) and result is some(after) {
+    @price(ware) is some(price)
+      and 0
+        < @machines[id].balance.value() - price.value() - after.value()
+        < 10.power((price.length() + 1) / 2)
+  }
+
+  // A swap needs a swapper that this run hasn't used, and moves just the two digits.
+  claim if move is :swap(a, b) and id < @machines.size {
+    before = @machines[id].balance
+    is_allowed = @machines[id].swaps_used < @swappers and before.can_swap(a, b)
+    (result is not none) == is_allowed
+      and if result is some(after) {
+        after.digits
+          == before.digits.with_item_at(a, before.digits[b]).with_item_at(b, before.digits[a])
+      }
+  }
+
+  // An absorb needs an absorber for each carry, and leaves the last digit of each column's sum.
+  claim if move == :absorb and id < @machines.size {
+    before = @machines[id].balance
+    (digits, mirror) = (before.digits, before.digits.reversed())
+    is_allowed = 1 <= carries_in(before) <= @absorbers and digits[0] + mirror[0] != 10
+    (result is not none) == is_allowed
+      and if result is some(after) {
+        after.digits.size == digits.size
+          and every i, digit in after.digits { digit == (digits[i] + mirror[i]) % 10 }
+      }
   }
 
   // Nobody gives up coins to a tip or to the absorbers without getting a palindrome for it.

@@ -24,6 +24,13 @@ test "the price changes where the number goes next" {
   expect mint.play(0, :press)?.palindrome == coins("363")
 }
 
+test "a tip comes on top of the price of the ware that's bought" {
+  // 887 less 121 is 766, and less 33 is 854.
+  expect mint_at("887").outcome(0, :buy(:absorber, :price_and_tip)) == coins("757")
+  expect mint_at("887").outcome(0, :buy(:swapper, :price_and_tip)) == coins("848")
+  expect mint_at("23456789").outcome(0, :buy(:machine, :price_and_tip)) == coins("1331")
+}
+
 test "it takes an absorber for every carry" {
   expect mint_at("1675", absorbers: 1).outcome(0, :absorb) is none
   expect mint_at("1675", absorbers: 2).outcome(0, :absorb) == coins("6336")

@@ -1,5 +1,6 @@
 // Whole numbers of any length, kept as decimal digits. The game is about the digits themselves, so
 // a binary big integer would have to be converted at every step.
+part proofs/number
 
 pub type Digit = u8 where it <= 9
 
@@ -75,9 +76,19 @@ pub fn Number.is_palindrome(self) -> Bool {
   true
 }
 
-// Exchanges the digits in two places. Returns none if either is missing, if they're the same digit,
-// or if that would put a zero in front.
+// Both places have to be there and hold different digits, and no zero may move to the front.
+pub spec fn Number.can_swap(self, a: Size, b: Size) -> Bool {
+  front = @digits.size - 1
+  a <= front
+    and b <= front
+    and @digits[a] != @digits[b]
+    and not (a == front and @digits[b] == 0)
+    and not (b == front and @digits[a] == 0)
+}
+
+// Exchanges the digits in two places, or returns none if that isn't allowed.
 pub fn Number.swapped(self, a: Size, b: Size) -> Number? {
+  claim (result is not none) == @can_swap(a, b)
   claim if result is some(other) {
     other.digits == @digits.with_item_at(a, @digits[b]).with_item_at(b, @digits[a])
   }

@@ -1,6 +1,6 @@
 // What coins can buy, and what paying for it leaves behind.
 import ./machine { Count }
-import ./number { Digit, Number }
+import ./number { Digit, Number, one_spelling }
 
 pub table Ware | title: Str       | first_digit: Digit {
   absorber     | "Carry absorber" | 1
@@ -16,6 +16,10 @@ pub const max_machines = machine_price_lengths.size + 1
 // The price of one more, for someone who has `owned` already, or none if it's sold out. Balances
 // grow by digits and not by coins, so prices do too.
 pub fn price_of(ware: Ware, owned: Count) -> Number? {
+  // Only machines sell out, and nothing is free.
+  claim (result is none) == (ware == :machine and not (1 <= owned < max_machines))
+  claim if result is some(price) { price.value() > 0 }
+
   length = match ware {
     :absorber => 3 + owned + owned * owned / 6
     :swapper => 2 + 3 * owned + owned * owned
@@ -49,7 +53,9 @@ pub fn deal_for(balance: Number, price: Number, terms: Terms) -> Deal? {
   }
 
   claim if terms == :price_and_tip and result is some(deal) {
-    deal.left.is_palindrome() and 2 * deal.tip.length() <= price.length() + 1
+    deal.left.is_palindrome()
+      and deal.tip.value() > 0
+      and 2 * deal.tip.length() <= price.length() + 1
   }
 
   rest = try balance.minus(price)
@@ -57,6 +63,7 @@ pub fn deal_for(balance: Number, price: Number, terms: Terms) -> Deal? {
   if rest.is_palindrome() { return none }
   left = palindrome_below(rest)
   tip = try rest.minus(left)
+  proof one_spelling(rest, left)
   if tip.length() > longest_tip(price) { return none }
   Deal { tip, left }
 }

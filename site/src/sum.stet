@@ -11,6 +11,11 @@ pub spec fn overflows(digits: [Digit], columns: Int) -> Bool {
   worth(digits[..columns]) + worth(digits.reversed()[..columns]) >= 10.power(columns)
 }
 
+// How many columns carry when a number is added to its reversal.
+pub spec fn carries_in(number: Number) -> Int {
+  range_list(0, number.digits.size).count(i => overflows(number.digits, i + 1))
+}
+
 pub fn add_reversal(number: Number) -> Sum {
   claim result.total.value() == number.value() + worth(number.digits.reversed())
   claim result.carries.size == number.length()
