@@ -100,12 +100,11 @@ pub fn Mint.outcome(self, id: Size, move: Move) -> Number? {
     if result is some(after) { after.value() == left } else { left < 0 }
   }
 
-  // A tip comes on top of this ware's own price, and has at most half its digits, rounded up.
-  claim if move is :buy(ware, :price_and_tip) and result is some(after) {
-    @price(ware) is some(price)
-      and 0
-        < @machines[id].balance.value() - price.value() - after.value()
-        < 10.power((price.length() + 1) / 2)
+  // A tip comes on top of this ware's own price, and is offered just when a fair one would do.
+  claim if move is :buy(ware, :price_and_tip)
+      and id < @machines.size
+      and @price(ware) is some(price) {
+    shop.is_tipped_fairly(@machines[id].balance, price, result)
   }
 
   // A swap needs a swapper that this run hasn't used, and moves just the two digits.

@@ -18,10 +18,38 @@ pub proof fn shorter_is_less(a: Number, b: Number) {
   }
 }
 
+pub proof fn length_bounds(number: Number, length: Int) {
+  require length >= 1
+
+  claim (number.digits.size <= length) == (number.value() < 10.power(length))
+
+  if number.digits.size <= length {
+    power_grows_with_exponent(10, number.digits.size, length)
+  } else {
+    power_grows_with_exponent(10, length, number.digits.size - 1)
+  }
+}
+
 pub proof fn same_worth(a: [Digit], b: [Digit]) {
   require a.size == b.size
 
   claim if worth(a) == worth(b) { a == b }
 
   if a.size > 0 { same_worth(a[..a.size - 1], b[..b.size - 1]) }
+}
+
+// A number is its low digits, plus its high digits shifted up past them.
+pub proof fn worth_splits(digits: [Digit], at: Int) {
+  require 0 <= at <= digits.size
+
+  claim worth(digits) == worth(digits[..at]) + 10.power(at) * worth(digits[at..])
+
+  if at < digits.size {
+    top = digits.size - 1
+    worth_splits(digits[..top], at)
+    power_of_sum(10, at, top - at)
+    prove digits[..top][at..] == digits[at..][..top - at]
+    prove digits[..top][..at] == digits[..at]
+    prove worth(digits[at..]) == worth(digits[..top][at..]) + digits[top] * 10.power(top - at)
+  }
 }
