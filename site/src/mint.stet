@@ -26,6 +26,9 @@ pub type Mint {
   claim 1 <= @machines.size <= shop.max_machines
   claim every i, machine in @machines { machine.id == i }
   claim @gems_spent <= @machines.sum(machine => machine.gems_earned)
+  // No run has made more swaps than there are swappers.
+  claim every machine in @machines { machine.swaps_used <= @swappers }
+  claim @ledger.size <= ledger_size
   // A run that has paid is over, and no run is in the ledger twice.
   claim every bonus in @ledger {
     bonus.machine < @machines.size and bonus.run < @machines[bonus.machine].run
@@ -34,6 +37,11 @@ pub type Mint {
   claim every later, b in @ledger {
     every a in @ledger[..later] { a.machine != b.machine or a.run < b.run }
   }
+  // What's been bought is kept for good.
+  claim every method { keeps_purchases(old self, self) }
+  // Only a move makes gems or writes in the ledger, and only an upgrade spends them.
+  claim every method except [play] { @ledger == old @ledger and @gems() <= old @gems() }
+  claim every method except [upgrade] { @gems() >= old @gems() }
   // No machine is ever removed or wound back, and a new one brings no gems with it.
   claim every method {
     @machines.size >= old @machines.size and every i, machine in @machines {
@@ -47,7 +55,21 @@ pub type Mint {
 
 pub Mint is Json
 
-pub fn Mint.new() -> Mint { Mint { machines: [Machine(0)] } }
+pub spec fn keeps_purchases(before: Mint, after: Mint) -> Bool {
+  after.machines.size >= before.machines.size
+    and after.absorbers >= before.absorbers
+    and after.swappers >= before.swappers
+    and every upgrade: Upgrade {
+      after.workshop.level(upgrade) >= before.workshop.level(upgrade)
+    }
+}
+
+pub fn Mint.new() -> Mint {
+  claim result.machines.size == 1 and result.machines[0].balance.value() == 19
+  claim result.gems() == 0 and result.absorbers == 0 and result.swappers == 0
+
+  Mint { machines: [Machine(0)] }
+}
 
 // Gems aren't stored, so there's no way to get one but from a machine's bonus.
 pub fn Mint.gems(self) -> Int {
@@ -159,9 +181,45 @@ pub fn Mint.play(edit self, id: Size, move: Move) -> Bonus? {
     }
   }
 
-  // Nobody pays without getting what they paid for, and no other machine is touched.
+  // A move that doesn't pay is one more step of its run, and only a swap uses up a swapper.
+  claim if succeeds and result is none {
+    (before, after) = (old @machines[id], @machines[id])
+    after.run == before.run
+      and after.steps == before.steps + 1
+      and after.swaps_used == before.swaps_used + Int(move is :swap(_, _))
+      and @ledger == old @ledger
+  }
+
+  // A bonus says how it was earned, and its run is over.
+  claim if succeeds and result is some(bonus) {
+    (before, after) = (old @machines[id], @machines[id])
+    (bonus.machine, bonus.run, bonus.seed) == (id, before.run, before.seed)
+      and bonus.steps == before.steps + 1
+      and (bonus.cause == :press) == (move == :press)
+      and (bonus.cause == :absorbers) == (move == :absorb)
+      and (bonus.cause == :swap) == (move is :swap(_, _))
+      and after.run == before.run + 1
+      and after.is_at_start()
+  }
+
+  // It goes at the end of the ledger, which drops its oldest bonus only when it's full.
+  claim if succeeds and result is some(bonus) {
+    @ledger == (old @ledger)[Int(old @ledger.size == ledger_size)..] + [bonus]
+  }
+
+  // Nobody pays without getting what they paid for, or gets anything else.
   claim if succeeds and move is :buy(ware, _) { @owned(ware) == (old self).owned(ware) + 1 }
+  claim if succeeds {
+    @absorbers == old @absorbers + Int(move is :buy(:absorber, _))
+      and @swappers == old @swappers + Int(move is :buy(:swapper, _))
+      and @machines.size == old @machines.size + Int(move is :buy(:machine, _))
+  }
+
+  claim every added in @machines[old @machines.size..] { added.run == 1 and added.is_at_start() }
+
+  // No other machine is touched, and nor is the workshop.
   claim every other, machine in old @machines { other == id or @machines[other] == machine }
+  claim identical(@workshop, old @workshop) and @gems_spent == old @gems_spent
 
   balance = @outcome(id, move) else fail Refused {}
   match move {
@@ -184,8 +242,29 @@ table cause_of(move: Move) -> machine.Cause {
   :buy(_, _)  => :purchase
 }
 
+pub spec fn Mint.can_melt(self, id: Size, seed: Seed?) -> Bool {
+  id < @machines.size
+    and if seed is some(chosen) { chosen.digits.size <= @workshop.effect(:engraver) }
+}
+
+// One machine has started its next run, from `seed` if there is one, and nothing else has changed.
+pub spec fn is_melted(before: Mint, id: Size, seed: Seed?, after: Mint) -> Bool {
+  was = before.machines.get(id) else return false
+  machine = after.machines.get(id) else return false
+  machine.run == was.run + 1
+    and machine.is_at_start()
+    and machine.gems_earned == was.gems_earned
+    and (if seed is some(chosen) { machine.balance == chosen })
+    and after.machines == before.machines.with_item_at(id, machine)
+    and (after.absorbers, after.swappers) == (before.absorbers, before.swappers)
+    and (after.workshop, after.gems_spent) == (before.workshop, before.gems_spent)
+    and after.ledger == before.ledger
+}
+
 // Gives up a machine's run. Its coins are lost, and it pays nothing.
 pub fn Mint.melt(edit self, id: Size, seed: Seed?) {
+  claim succeeds == (old self).can_melt(id, seed)
+  claim if fails { identical(self, old self) } else { is_melted(old self, id, seed, self) }
   claim @gems() == old @gems()
 
   if id >= @machines.size { fail Refused {} }
@@ -198,6 +277,18 @@ pub fn Mint.upgrade(edit self, upgrade: Upgrade) {
   claim succeeds == (offer is some(rung) and rung.cost <= old @gems())
   claim if fails { identical(self, old self) }
   claim if succeeds and offer is some(rung) { @gems() == old @gems() - rung.cost }
+
+  // It delivers the effect that was on offer, and changes nothing else.
+  claim if succeeds and offer is some(rung) {
+    @workshop.level(upgrade) == (old @workshop).level(upgrade) + 1
+      and @workshop.effect(upgrade) == rung.effect
+  }
+
+  claim every other: Upgrade {
+    other == upgrade or @workshop.level(other) == (old @workshop).level(other)
+  }
+
+  claim identical(self, Mint { ..old self, workshop: @workshop, gems_spent: @gems_spent })
 
   rung = @workshop.next_rung(upgrade) else fail Refused {}
   if rung.cost > @gems() { fail Refused {} }

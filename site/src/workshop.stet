@@ -38,6 +38,18 @@ pub fn Workshop.effect(self, upgrade: Upgrade) -> Size { ladder(upgrade)[@level(
 
 // The level that can be bought next, or none at the top of the ladder.
 pub fn Workshop.next_rung(self, upgrade: Upgrade) -> Rung? {
+  claim (result is none) == (@level(upgrade) == upgrade.top_level())
+
+  // No upgrade is free, and none leaves things as they were or worse. A shorter beat is better.
+  claim if result is some(rung) {
+    rung.cost > 0
+      and if upgrade == :flywheel {
+        0 < rung.effect < @effect(upgrade)
+      } else {
+        rung.effect > @effect(upgrade)
+      }
+  }
+
   (cost, effect) = try ladder(upgrade).get(@level(upgrade) + 1)
   Rung { cost, effect }
 }
