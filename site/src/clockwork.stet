@@ -3,9 +3,10 @@ import json { Json }
 import ./forecast { look_ahead }
 import ./machine { Bonus }
 import ./medals { Records }
-import ./mint { Mint, Move }
+import ./mint { Mint, Move, is_melted, keeps_purchases }
 import ./seeds { Seed }
 import ./shop { max_machines }
+import ./workshop { Upgrade }
 
 // A machine rests for this long after a bonus, on top of its beat, so that the coin can be seen.
 const rest_after_bonus = 1500ms
@@ -25,9 +26,19 @@ pub type Motor = running(due: Moment) | held_for_run | held
 
 pub data Drive { motor: Motor = :held_for_run, uses_foreman: Bool = true }
 
-// There's a drive for every machine that could be bought.
-pub data Works { mint: Mint, drives: List<Drive>, records: Records = Records {} }
-  where drives.size == max_machines
+// There's a drive for every machine that could be bought. Other files can't write these fields, so
+// the page can only change a game through the methods below.
+pub type Works {
+  pub readonly mint: Mint,
+  pub readonly drives: List<Drive>,
+  pub readonly records: Records = Records {},
+} where drives.size == max_machines
+  // Starting, holding and the like leave the coins, the gems and the medals alone.
+  claim every method except [play, press_ahead, run_until, melt, upgrade] {
+    identical(@mint, old @mint) and identical(@records, old @records)
+  }
+  claim every method { keeps_purchases(old @mint, @mint) }
+  claim every method except [upgrade] { @mint.purse() >= old @mint.purse() }
 
 pub Works is Json
 
@@ -38,8 +49,11 @@ pub fn Tally.plus(self, other: Tally) -> Tally {
   Tally { presses: @presses + other.presses, gems: @gems + other.gems }
 }
 
-pub fn Works.new() -> Works {
-  Works { mint: Mint(), drives: List.filled(max_machines, Drive {}) }
+pub fn Works.new() -> Works { Works.of(Mint()) }
+
+// Its machines are held until their runs end.
+pub fn Works.of(take mint: Mint) -> Works {
+  Works { mint, drives: List.filled(max_machines, Drive {}) }
 }
 
 pub fn Works.start(edit self, id: Size, now: Moment) {
@@ -52,8 +66,18 @@ pub fn Works.hold_for_run(edit self, id: Size) {
   if @drives[id].motor != :held { @drives[id].motor = :held_for_run }
 }
 
+pub fn Works.set_foreman(edit self, id: Size, is_on: Bool) { @drives[id].uses_foreman = is_on }
+
 // Makes a move, and gives a running machine a whole beat before its next press.
 pub fn Works.play(edit self, id: Size, move: Move, now: Moment) -> Bonus? {
+  // It's just that move on that machine, so all that's claimed of `Mint.play` holds here too.
+  claim fails == ((old @mint).outcome(id, move) is none)
+  claim if fails {
+    identical(self, old self)
+  } else {
+    identical((@mint, result), (old @mint).played(id, move))
+  }
+
   bonus = @mint.play(id, move)
   @records.note(bonus, @mint.machines[id].balance.length())
   if move is :buy(:machine, _) { @start(@mint.machines.size - 1, now) }
@@ -72,6 +96,8 @@ pub fn Works.play(edit self, id: Size, move: Move, now: Moment) -> Bonus? {
 pub fn Works.press_ahead(edit self, id: Size, presses: Int, now: Moment) {
   @hold_for_run(id)
   for _ in 0..presses {
+    invariant keeps_purchases(old @mint, @mint) and @mint.purse() >= old @mint.purse()
+
     if @play(id, :press, now) is not none { return }
   }
 }
@@ -84,8 +110,24 @@ pub fn Works.linger(edit self, id: Size, now: Moment) {
 }
 
 pub fn Works.melt(edit self, id: Size, seed: Seed?, now: Moment) {
+  claim succeeds == (old @mint).can_melt(id, seed)
+  claim if fails { identical(self, old self) } else { is_melted(old @mint, id, seed, @mint) }
+  claim identical(@records, old @records)
+
   @mint.melt(id, seed)
   if @drives[id].motor != :held { @start(id, now) }
+}
+
+pub fn Works.upgrade(edit self, upgrade: Upgrade) {
+  claim succeeds
+    == ((old @mint.workshop).next_rung(upgrade) is some(rung) and rung.cost <= old @mint.gems())
+  claim if fails {
+    identical(self, old self)
+  } else {
+    identical(self, Works { ..old self, mint: (old @mint).upgraded(upgrade) })
+  }
+
+  @mint.upgrade(upgrade)
 }
 
 // Whether `run_until` has anything to do.
@@ -97,9 +139,13 @@ pub fn Works.is_due(self, now: Moment) -> Bool {
 pub fn Works.run_until(edit self, now: Moment) -> Tally {
   var tally = Tally {}
   for id in 0..@mint.machines.size {
+    invariant keeps_purchases(old @mint, @mint) and @mint.purse() >= old @mint.purse()
+
     @limit_backlog(id, now)
     var digits = 0
     while digits < digits_per_slice {
+      invariant keeps_purchases(old @mint, @mint) and @mint.purse() >= old @mint.purse()
+
       :running(due) = @drives[id].motor else break
       if due > now { break }
       digits += @mint.machines[id].balance.length()

@@ -1,7 +1,7 @@
 import ./helpers { coins, mint_at }
 
 fn running(mint: Mint, since: Moment) -> Works {
-  var works = Works { ..Works(), mint }
+  var works = Works.of(mint)
   works.start(0, since)
   works
 }
@@ -56,7 +56,7 @@ test "a hold for the run ends with the run, and a plain hold doesn't" {
 
 test "a new machine starts running" {
   now = Clock.now()
-  var works = Works { ..Works(), mint: mint_at("90000000") }
+  var works = Works.of(mint_at("90000000"))
   _ = works.play(0, :buy(:machine, :price), now)
   expect works.run_until(now + 2400ms).presses == 1
   expect works.mint.machines.map(machine => machine.steps) == [1, 1]
@@ -76,7 +76,7 @@ test "the foreman absorbs at the last chance in the forecast, unless he's been s
   expect far_sighted.mint.ledger[0].palindrome == coins("93039")
 
   var alone = running(mint, now)
-  alone.drives[0].uses_foreman = false
+  alone.set_foreman(0, false)
   expect alone.run_until(now + 2400ms * 20) == Tally { presses: 20, gems: 0 }
 }
 

@@ -60,11 +60,9 @@ pub action linger() {
 
 pub fn melt(seed: Seed?) { change((works, id, now) => works.melt(id, seed, now)) }
 
-pub fn upgrade(upgrade: Upgrade) { change((works, _, _) => works.mint.upgrade(upgrade)) }
+pub fn upgrade(upgrade: Upgrade) { change((works, _, _) => works.upgrade(upgrade)) }
 
-pub fn set_foreman(is_on: Bool) {
-  change((works, id, _) => works.drives[id].uses_foreman = is_on)
-}
+pub fn set_foreman(is_on: Bool) { change((works, id, _) => works.set_foreman(id, is_on)) }
 
 pub fn hold_for_run() { change((works, id, _) => works.hold_for_run(id)) }
 

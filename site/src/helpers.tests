@@ -34,7 +34,7 @@ pub fn mint_at(
 // Opens the page on a saved game, whose machines are held until their runs end.
 pub fn open_game(mint: Mint) -> BrowserTab {
   tab = open_blank_tab()
-  tab.store(:local, "mint", json.encode(Works { ..Works(), mint }))
+  tab.store(:local, "mint", json.encode(Works.of(mint)))
   tab.visit("/")
   tab
 }

@@ -40,8 +40,8 @@ pub type Mint {
   // What's been bought is kept for good.
   claim every method { keeps_purchases(old self, self) }
   // Only a move makes gems or writes in the ledger, and only an upgrade spends them.
-  claim every method except [play] { @ledger == old @ledger and @gems() <= old @gems() }
-  claim every method except [upgrade] { @gems() >= old @gems() }
+  claim every method except [play] { @ledger == old @ledger and @purse() <= old @purse() }
+  claim every method except [upgrade] { @purse() >= old @purse() }
   // No machine is ever removed or wound back, and a new one brings no gems with it.
   claim every method {
     @machines.size >= old @machines.size and every i, machine in @machines {
@@ -71,9 +71,12 @@ pub fn Mint.new() -> Mint {
   Mint { machines: [Machine(0)] }
 }
 
+// The gems in hand, in a proof's numbers, which can't overflow.
+pub spec fn Mint.purse(self) -> Int { @machines.sum(machine => machine.gems_earned) - @gems_spent }
+
 // Gems aren't stored, so there's no way to get one but from a machine's bonus.
 pub fn Mint.gems(self) -> Int {
-  claim result >= 0
+  claim result >= 0 and result == @purse()
 
   @machines.sum(machine => machine.gems_earned) - @gems_spent
 }
@@ -235,6 +238,12 @@ pub fn Mint.play(edit self, id: Size, move: Move) -> Bonus? {
   bonus
 }
 
+// A claim can't make a call that edits, so this is how others say "just what `play` does".
+pub fn Mint.played(take self, id: Size, move: Move) -> (Mint, Bonus?) {
+  bonus = @play(id, move)
+  (self, bonus)
+}
+
 table cause_of(move: Move) -> machine.Cause {
   :press      => :press
   :absorb     => :absorbers
@@ -294,4 +303,10 @@ pub fn Mint.upgrade(edit self, upgrade: Upgrade) {
   if rung.cost > @gems() { fail Refused {} }
   @gems_spent += rung.cost
   @workshop.levels[upgrade] = @workshop.level(upgrade) + 1
+}
+
+// What `upgrade` leaves, for claims to compare with.
+pub fn Mint.upgraded(take self, upgrade: Upgrade) -> Mint {
+  @upgrade(upgrade)
+  self
 }
