@@ -3,7 +3,7 @@ import json { Json }
 import ./forecast { look_ahead }
 import ./machine { Bonus }
 import ./medals { Records }
-import ./mint { Mint, Move, is_melted, keeps_purchases }
+import ./mint { Mint, Move, buys_nothing, is_melted, keeps_purchases }
 import ./seeds { Seed }
 import ./shop { max_machines }
 import ./workshop { Upgrade }
@@ -38,9 +38,17 @@ pub type Works {
     identical(@mint, old @mint) and identical(@records, old @records)
   }
   claim every method { keeps_purchases(old @mint, @mint) }
+  // A machine that the player has held stays held until they start it.
+  claim every method except [start] { keeps_holds(old self, self) }
   claim every method except [upgrade] { @mint.purse() >= old @mint.purse() }
 
 pub Works is Json
+
+spec fn keeps_holds(before: Works, after: Works) -> Bool {
+  every id in 0..before.mint.machines.size {
+    if before.drives[id].motor == :held { after.drives[id].motor == :held }
+  }
+}
 
 // What the machines did by themselves.
 pub data Tally { presses: Int = 0, gems: Int = 0 }
@@ -94,11 +102,67 @@ pub fn Works.play(edit self, id: Size, move: Move, now: Moment) -> Bonus? {
 
 // Presses on to a stage of the forecast, and holds there. It never goes on into the next run.
 pub fn Works.press_ahead(edit self, id: Size, presses: Int, now: Moment) {
-  @hold_for_run(id)
-  for _ in 0..presses {
-    invariant keeps_purchases(old @mint, @mint) and @mint.purse() >= old @mint.purse()
+  claim fails == (presses > 0 and id >= old @mint.machines.size)
+  claim if fails { identical(@mint, old @mint) }
+  claim buys_nothing(old @mint, @mint)
+  claim every other, machine in old @mint.machines {
+    other == id or @mint.machines[other] == machine
+  }
 
-    if @play(id, :press, now) is not none { return }
+  // The forecast comes true. The chosen stage is reached, and pays if it's a palindrome.
+  claim if old @mint.machines.get(id) is some(before)
+      and look_ahead(before.balance, old @mint.workshop.range()) returns forecast {
+    after = @mint.machines[id]
+    if forecast.stages.get(presses) is some(stage) {
+      if stage.balance.is_palindrome() {
+        after.run == before.run + 1
+          and after.is_at_start()
+          and after.gems_earned
+            == before.gems_earned + stage.balance.length() * (before.steps + presses)
+      } else {
+        (after.run, after.balance) == (before.run, stage.balance)
+          and after.steps == before.steps + presses
+          and after.gems_earned == before.gems_earned
+          and @drives[id].motor is not :running(_)
+      }
+    }
+  }
+
+  @hold_for_run(id)
+  for done in 0..presses {
+    invariant buys_nothing(old @mint, @mint) and @mint.purse() == old @mint.purse()
+    invariant keeps_holds(old self, self) and @drives[id].motor is not :running(_)
+    invariant if id >= @mint.machines.size { done == 0 and identical(@mint, old @mint) }
+    invariant every other, machine in old @mint.machines {
+      other == id or @mint.machines[other] == machine
+    }
+
+    invariant if old @mint.machines.get(id) is some(before) {
+      machine = @mint.machines[id]
+      (machine.run, machine.gems_earned) == (before.run, before.gems_earned)
+        and machine.steps == before.steps + done
+        and if look_ahead(before.balance, old @mint.workshop.range()) returns forecast {
+          if presses < forecast.stages.size { machine.balance == forecast.stages[done].balance }
+        }
+    }
+
+    bonus = @play(id, :press, now)
+    prove if look_ahead(
+      old @mint.machines[id].balance,
+      old @mint.workshop.range(),
+    ) returns forecast {
+      if presses < forecast.stages.size and bonus is some(paid) {
+        paid.palindrome == forecast.stages[done + 1].balance and done + 1 == presses
+      }
+    }
+
+    prove if bonus is some(paid) {
+      @mint.machines[id].gems_earned
+        == old @mint.machines[id].gems_earned
+          + paid.palindrome.length() * (old @mint.machines[id].steps + done + 1)
+    }
+
+    if bonus is not none { return }
   }
 }
 
@@ -140,11 +204,13 @@ pub fn Works.run_until(edit self, now: Moment) -> Tally {
   var tally = Tally {}
   for id in 0..@mint.machines.size {
     invariant keeps_purchases(old @mint, @mint) and @mint.purse() >= old @mint.purse()
+    invariant keeps_holds(old self, self)
 
     @limit_backlog(id, now)
     var digits = 0
     while digits < digits_per_slice {
       invariant keeps_purchases(old @mint, @mint) and @mint.purse() >= old @mint.purse()
+      invariant keeps_holds(old self, self)
 
       :running(due) = @drives[id].motor else break
       if due > now { break }

@@ -64,6 +64,14 @@ pub spec fn keeps_purchases(before: Mint, after: Mint) -> Bool {
     }
 }
 
+// Nothing has been bought, with coins or with gems.
+pub spec fn buys_nothing(before: Mint, after: Mint) -> Bool {
+  after.machines.size == before.machines.size
+    and (after.absorbers, after.swappers) == (before.absorbers, before.swappers)
+    and identical(after.workshop, before.workshop)
+    and after.gems_spent == before.gems_spent
+}
+
 pub fn Mint.new() -> Mint {
   claim result.machines.size == 1 and result.machines[0].balance.value() == 19
   claim result.gems() == 0 and result.absorbers == 0 and result.swappers == 0
@@ -265,8 +273,7 @@ pub spec fn is_melted(before: Mint, id: Size, seed: Seed?, after: Mint) -> Bool 
     and machine.gems_earned == was.gems_earned
     and (if seed is some(chosen) { machine.balance == chosen })
     and after.machines == before.machines.with_item_at(id, machine)
-    and (after.absorbers, after.swappers) == (before.absorbers, before.swappers)
-    and (after.workshop, after.gems_spent) == (before.workshop, before.gems_spent)
+    and buys_nothing(before, after)
     and after.ledger == before.ledger
 }
 
