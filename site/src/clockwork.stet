@@ -196,21 +196,64 @@ pub fn Works.upgrade(edit self, upgrade: Upgrade) {
 
 // Whether `run_until` has anything to do.
 pub fn Works.is_due(self, now: Moment) -> Bool {
-  @drives.any(drive => drive.motor is :running(due) and not (now < due <= now + longest_wait))
+  @drives[..@mint.machines.size].any(drive => drive.is_due(now))
+}
+
+fn Drive.is_due(self, now: Moment) -> Bool {
+  @motor is :running(due) and not (now < due <= now + longest_wait)
 }
 
 // Makes one slice of the presses that have fallen due.
 pub fn Works.run_until(edit self, now: Moment) -> Tally {
+  // Nothing is bought or melted behind the player's back, and the gems are reported truly.
+  claim buys_nothing(old @mint, @mint)
+  claim Mint.melt never called
+  claim result.gems == @mint.purse() - old @mint.purse()
+
+  // A machine only presses, or absorbs by its foreman, and never ahead of its time.
+  claim before Works.play(_, id, move, due) {
+    due <= now and (move == :press or (move == :absorb and (old self).has_foreman_on(id)))
+  }
+
+  claim every id, machine in old @mint.machines {
+    (old @drives[id]).is_due(now)
+      or (@mint.machines[id] == machine and @drives[id] == old @drives[id])
+  }
+
+  // The page asks again for as long as anything is due, so each slice has to get somewhere.
+  claim (result.presses > 0) == (old self).is_due(now)
+
   var tally = Tally {}
   for id in 0..@mint.machines.size {
-    invariant keeps_purchases(old @mint, @mint) and @mint.purse() >= old @mint.purse()
-    invariant keeps_holds(old self, self)
+    invariant buys_nothing(old @mint, @mint) and keeps_holds(old self, self)
+    invariant tally.gems == @mint.purse() - old @mint.purse() and tally.gems >= 0
+    invariant every other, machine in old @mint.machines {
+      (other < id and (old @drives[other]).is_due(now))
+        or (@mint.machines[other] == machine and @drives[other] == old @drives[other])
+    }
 
+    invariant tally.presses >= 0
+      and (tally.presses > 0) == any other in 0..id { (old @drives[other]).is_due(now) }
+
+    spec presses_before = tally.presses
     @limit_backlog(id, now)
     var digits = 0
     while digits < digits_per_slice {
-      invariant keeps_purchases(old @mint, @mint) and @mint.purse() >= old @mint.purse()
-      invariant keeps_holds(old self, self)
+      invariant buys_nothing(old @mint, @mint) and keeps_holds(old self, self)
+      invariant tally.gems == @mint.purse() - old @mint.purse() and tally.gems >= 0
+      invariant every other, machine in old @mint.machines {
+        (other <= id and (old @drives[other]).is_due(now))
+          or (@mint.machines[other] == machine and @drives[other] == old @drives[other])
+      }
+
+      invariant @drives[id].uses_foreman == old @drives[id].uses_foreman
+      invariant tally.presses >= presses_before
+      invariant if tally.presses > presses_before {
+        (old @drives[id]).is_due(now)
+      } else {
+        digits == 0
+          and (@drives[id].motor is :running(at) and at <= now) == (old @drives[id]).is_due(now)
+      }
 
       :running(due) = @drives[id].motor else break
       if due > now { break }
@@ -232,10 +275,16 @@ fn Works.limit_backlog(edit self, id: Size, now: Moment) {
 
 // A longer run pays more, so the foreman waits for the last chance that the forecast shows.
 fn Works.own_move(self, id: Size) -> Move {
-  if not (@mint.workshop.has_foreman() and @drives[id].uses_foreman) { return :press }
+  claim result == :press or (result == :absorb and @mint.outcome(id, :absorb) is not none)
+
+  if not @has_foreman_on(id) { return :press }
   if @mint.outcome(id, :absorb) is none { return :press }
   forecast = look_ahead(@mint.machines[id].balance, @mint.workshop.range())
   has_later_chance = forecast.verdict is :palindrome_in(_)
     or forecast.stages[1..].any(stage => @mint.absorbed(stage) is not none)
   if has_later_chance { :press } else { :absorb }
+}
+
+fn Works.has_foreman_on(self, id: Size) -> Bool {
+  @mint.workshop.has_foreman() and @drives[id].uses_foreman
 }

@@ -101,3 +101,11 @@ test "a move takes the place of one press, and doesn't cancel the others that ar
   _ = works.play(0, :press, now + 24s)
   expect works.run_until(now + 24s).presses == 9
 }
+
+test "a drive with no machine never falls due" {
+  // Run starts one, if it's clicked on the third machine just as another tab erases the game.
+  now = Clock.now()
+  var works = Works()
+  works.start(2, now)
+  expect not works.is_due(now + 1h)
+}
