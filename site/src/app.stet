@@ -18,7 +18,9 @@ import ./views/sum_board { most_columns }
 import ./views/workshop_panel { WorkshopPanel }
 import ./wording
 
+// The saved game is only erased after a yes, and no other handler writes over it.
 claim before game.erase() { dialog.confirm returned true }
+claim never uses Storage.set except [game.change, game.erase, game.keep_time]
 
 view Page() {
   <div class="page dark" on.keydown={commands.hear(event)}>

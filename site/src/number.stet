@@ -37,6 +37,8 @@ pub spec fn Number.value(self) -> Int { worth(@digits) }
 pub fn Number.from_digits(take digits: List<Digit>) -> Number {
   claim result.value() == worth(old digits)
   claim if (old digits).last() is some(top) and top != 0 { result.digits == old digits }
+  claim result.digits.size <= max((old digits).size, 1)
+  claim every i, digit in old digits { result.digit_at(i) == digit }
 
   if digits.is_empty() { digits.push(0) }
   while digits.size > 1 and digits[digits.size - 1] == 0 { digits.truncate(digits.size - 1) }
@@ -53,6 +55,12 @@ pub fn Number.parse(text: Str) -> Number? {
       and every i, digit in number.digits { '0' + digit == text[text.size - 1 - i] }
   }
 
+  // Zeros in front are dropped, and nothing else is.
+  claim if result is some(number) {
+    number.digits.size <= text.size
+      and every i in 0..text.size { text[text.size - 1 - i] == '0' + number.digit_at(i) }
+  }
+
   if text.is_empty() { return none }
   var digits = List<Digit>()
   for byte in reverse text.bytes {
@@ -61,6 +69,11 @@ pub fn Number.parse(text: Str) -> Number? {
   }
 
   Number.from_digits(digits)
+}
+
+// A number is saved as its text, so this is why no digit changes on the way.
+pub proof fn text_reads_back(number: Number) {
+  claim if number.text() returns text { Number.parse(text) == number }
 }
 
 pub fn Number.length(self) -> Size { @digits.size }

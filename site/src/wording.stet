@@ -5,6 +5,14 @@ import ./number { Number }
 // The whole number if it has at most `room` digits, and otherwise its two ends. Nothing is ever
 // rounded.
 pub fn brief(number: Number, room: Int = 16) -> Text {
+  spec whole = number.text()
+  spec kept = (room - 1) / 2
+  claim if whole.size <= room {
+    result == whole
+  } else {
+    result.bytes == whole.bytes[..kept] + "…".bytes + whole.bytes[whole.size - kept..]
+  }
+
   text = number.text()
   if text.size <= room { return text }
   end = (room - 1) / 2
@@ -14,6 +22,10 @@ pub fn brief(number: Number, room: Int = 16) -> Text {
 // The places to show of a number, from left to right. If it has more than `room`, those are the
 // ones at its two ends.
 pub fn end_places(length: Int, room: Int) -> List<Int> {
+  // No place is shown twice or out of order, and all of them are shown if there's room.
+  claim result.size == min(length, room) and every place in result { 0 <= place < length }
+  claim every i in 1..result.size { result[i] < result[i - 1] }
+
   shown = min(length, room)
   List.filled_by(shown, i => if i < room / 2 { length - 1 - i } else { shown - 1 - i })
 }

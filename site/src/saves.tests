@@ -1,0 +1,61 @@
+// A game as the page saves it. Players have these in their browsers, so it has to go on reading.
+import json
+import ./clockwork { Works }
+import ./helpers { coins }
+import ./mint { ledger_size }
+
+// The first machine has bought a second with a tip, and that one has made a swap and been held.
+const saved = """
+  \{"mint":\{"machines":[
+  \{"id":0,"run":2,"seed":"59","balance":"59","steps":0,"swaps_used":0,"gems_earned":52,"last_bonus":
+  \{"machine":0,"run":1,"seed":"23456789","palindrome":"1331","steps":3,"cause":"purchase"}},
+  \{"id":1,"run":1,"seed":"1997","balance":"1979","steps":1,"swaps_used":1,"gems_earned":0}],
+  "absorbers":2,"swappers":1,"workshop":\{"levels":[["flywheel",1]]},"gems_spent":15,"ledger":[
+  \{"machine":0,"run":1,"seed":"23456789","palindrome":"1331","steps":3,"cause":"purchase"}]},
+  "drives":[\{"motor":\{"running":"2027-03-01T09:00:03.900252Z"},"uses_foreman":true},
+  \{"motor":"held","uses_foreman":false},\{"motor":"held_for_run","uses_foreman":true},
+  \{"motor":"held_for_run","uses_foreman":true},\{"motor":"held_for_run","uses_foreman":true},
+  \{"motor":"held_for_run","uses_foreman":true}],
+  "records":\{"bonuses":1,"longest_palindrome":4,"longest_balance":4,"causes":["purchase"]}}
+  """
+
+fn reads(text: Str) -> Bool { json.try_decode<Works>(text) is not none }
+
+// A bonus of the first machine's, and a comma.
+fn entry(run: Int) -> Text {
+  `{"machine":0,"run":` + "{run}" + `,"seed":"12","palindrome":"33","steps":1,"cause":"press"},`
+}
+
+test "a saved game reads back, and is saved again just as it was" {
+  works = json.try_decode<Works>(saved) else panic("the save is unreadable")
+  expect works.mint.machines.map(machine => machine.balance) == [coins("59"), coins("1979")]
+  expect (works.mint.gems(), works.mint.swaps_left(0), works.mint.swaps_left(1)) == (37, 1, 0)
+  expect json.encode(works) == saved.replace("\n", "")
+}
+
+test "a save that breaks a rule is refused" {
+  (good, bad) = each(
+    (`"balance":"1979"`, `"balance":"1991"`),
+    (`"balance":"1979"`, `"balance":"1e3"`),
+    (`"palindrome":"1331"`, `"palindrome":"1332"`),
+    (`"steps":3`, `"steps":0`),
+    (`"id":1`, `"id":0`),
+    (`"run":2`, `"run":1`),
+    (`"swaps_used":1`, `"swaps_used":2`),
+    (`"gems_spent":15`, `"gems_spent":53`),
+    (`{"motor":"held","uses_foreman":false},`, ""),
+  )
+  expect not reads(saved.replace(good, bad))
+}
+
+test "a saved ledger may be full, but not too long, and has no run twice" {
+  later =
+    saved.replace(`"run":2`, `"run":99`).replace(`"machine":0,"run":1`, `"machine":0,"run":98`)
+  full = later.replace(
+    `"ledger":[`,
+    `"ledger":[` + List.filled_by(ledger_size - 1, i => entry(i + 2)).join(""),
+  )
+  expect reads(full)
+  expect not reads(full.replace(`"ledger":[`, `"ledger":[` + entry(1)))
+  expect not reads(later.replace(`"ledger":[`, `"ledger":[` + entry(98)))
+}
