@@ -120,12 +120,11 @@ fn palindrome_below(number: Number) -> Number {
   rounded = Number.from_digits(List.filled(half, Digit(0)) + number.digits[half..])
   proof worth_splits(List.filled(half, Digit(0)) + number.digits[half..], half)
   prove worth(List.filled(half, Digit(0))) == 0
-  prove rounded.value() == rounded_down(number)
+  prove rounded.value() == rounded_down(number)  // Any palindrome that fits is below this.
   below = rounded.minus(Number.from_digits([1])) else panic("zero is a palindrome")
   nearest = mirror_left_half(below)
   proof mirror_comes_last(below, nearest)
   proof worth_splits(number.digits, half)
-  proof left_half_decides(below, number)
   prove nearest.value() <= number.value() by {
     if nearest.value() > number.value() {
       left_half_decides(number, nearest)

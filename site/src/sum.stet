@@ -26,6 +26,8 @@ pub fn add_reversal(number: Number) -> Sum {
     invariant digits.size == i and carries.size == i and 0 <= carry <= 1
     invariant worth(digits) + carry * 10.power(i)
       == worth(number.digits[..i]) + worth(number.digits.reversed()[..i])
+
+    // The carries so far are the true ones.
     invariant every done in 0..i { carries[done] == overflows(number.digits, done + 1) }
 
     column = pair_sum(number, i) + carry

@@ -23,9 +23,7 @@ pub proof fn length_bounds(number: Number, length: Int) {
 
   claim (number.digits.size <= length) == (number.value() < 10.power(length))
 
-  if number.digits.size <= length {
-    power_grows_with_exponent(10, number.digits.size, length)
-  } else {
+  if number.digits.size > length {
     power_grows_with_exponent(10, length, number.digits.size - 1)
   }
 }
@@ -48,8 +46,5 @@ pub proof fn worth_splits(digits: [Digit], at: Int) {
     top = digits.size - 1
     worth_splits(digits[..top], at)
     power_of_sum(10, at, top - at)
-    prove digits[..top][at..] == digits[at..][..top - at]
-    prove digits[..top][..at] == digits[..at]
-    prove worth(digits[at..]) == worth(digits[..top][at..]) + digits[top] * 10.power(top - at)
   }
 }

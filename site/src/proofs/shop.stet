@@ -26,14 +26,9 @@ proof fn left_half_decides(a: Number, b: Number) {
     same_worth(a.digits[half..], b.digits[half..])
   } else {
     top = b.digits.size - 1
-    prove worth(b.digits[half..]) >= 10.power(top - half)
     power_of_sum(10, half, top - half)
     power_grows_with_exponent(10, a.digits.size, top)
   }
-}
-
-proof fn one_palindrome_per_half(a: Number, b: Number) {
-  claim if a.is_palindrome() and b.is_palindrome() and shares_left_half(a, b) { a == b }
 }
 
 // Any palindrome up to `number` is its mirror image, or else is below them both.
@@ -47,7 +42,6 @@ proof fn mirror_comes_last(number: Number, mirrored: Number) {
     }
   } by {
     left_half_decides(other, number)
-    one_palindrome_per_half(other, mirrored)
   }
 
   worth_splits(mirrored.digits, mirrored.digits.size / 2)
