@@ -37,12 +37,21 @@ pub type Works {
   claim every method except [play, press_ahead, run_until, melt, upgrade] {
     identical(@mint, old @mint) and identical(@records, old @records)
   }
-  claim every method { keeps_purchases(old @mint, @mint) }
+  // Nothing takes back a purchase or a gem, or brings back a run so that it could pay again.
+  claim every method {
+    keeps_purchases(old @mint, @mint) and keeps_runs_ended(old @mint, @mint)
+  }
+  claim every method except [upgrade] { @mint.purse() >= old @mint.purse() }
   // A machine that the player has held stays held until they start it.
   claim every method except [start] { keeps_holds(old self, self) }
-  claim every method except [upgrade] { @mint.purse() >= old @mint.purse() }
 
 pub Works is Json
+
+spec fn keeps_runs_ended(before: Mint, after: Mint) -> Bool {
+  every id, was in before.machines {
+    after.machines.get(id) is some(machine) and machine.run >= was.run
+  }
+}
 
 spec fn keeps_holds(before: Works, after: Works) -> Bool {
   every id in 0..before.mint.machines.size {
@@ -134,7 +143,6 @@ pub fn Works.press_ahead(edit self, id: Size, presses: Int, now: Moment) {
     invariant buys_nothing(old @mint, @mint) and @mint.purse() == old @mint.purse()
     invariant keeps_holds(old self, self) and @drives[id].motor is not :running(_)
     invariant if id >= @mint.machines.size { done == 0 and identical(@mint, old @mint) }
-
     invariant if old @mint.machines.get(id) is some(before) {
       machine = @mint.machines[id]
       (machine.run, machine.gems_earned) == (before.run, before.gems_earned)
@@ -209,10 +217,12 @@ pub fn Works.run_until(edit self, now: Moment) -> Tally {
   claim result.gems == @mint.purse() - old @mint.purse()
 
   // A machine only presses, or absorbs by its foreman, and never ahead of its time.
-  claim before Works.play(_, id, move, due) {
-    due <= now and (move == :press or (move == :absorb and (old self).has_foreman_on(id)))
+  claim before Mint.play(_, id, move) {
+    move == :press
+      or (move == :absorb and old @mint.workshop.has_foreman() and old @drives[id].uses_foreman)
   }
 
+  claim before Works.play(_, _, _, due) { due <= now }
   claim only_due_have_moved(old self, self, @mint.machines.size, now)
 
   // The page asks again for as long as anything is due, so each slice has to get somewhere.
@@ -222,8 +232,7 @@ pub fn Works.run_until(edit self, now: Moment) -> Tally {
   for id in 0..@mint.machines.size {
     invariant buys_nothing(old @mint, @mint) and keeps_holds(old self, self)
     invariant tally.gems == @mint.purse() - old @mint.purse() and tally.gems >= 0
-    invariant only_due_have_moved(old self, self, id, now)
-
+    invariant only_due_have_moved(old self, self, id, now) and keeps_runs_ended(old @mint, @mint)
     invariant tally.presses >= 0
       and (tally.presses > 0) == any other in 0..id { (old @drives[other]).is_due(now) }
 
@@ -235,6 +244,7 @@ pub fn Works.run_until(edit self, now: Moment) -> Tally {
       invariant buys_nothing(old @mint, @mint) and keeps_holds(old self, self)
       invariant tally.gems == @mint.purse() - old @mint.purse() and tally.gems >= 0
       invariant only_due_have_moved(old self, self, id + 1, now)
+      invariant keeps_runs_ended(old @mint, @mint)
 
       // This machine has been pressed only if it was due, and if it was, it will be.
       invariant if tally.presses > presses_before {
@@ -274,14 +284,10 @@ fn Works.limit_backlog(edit self, id: Size, now: Moment) {
 fn Works.own_move(self, id: Size) -> Move {
   claim result == :press or (result == :absorb and @mint.outcome(id, :absorb) is not none)
 
-  if not @has_foreman_on(id) { return :press }
+  if not (@mint.workshop.has_foreman() and @drives[id].uses_foreman) { return :press }
   if @mint.outcome(id, :absorb) is none { return :press }
   forecast = look_ahead(@mint.machines[id].balance, @mint.workshop.range())
   has_later_chance = forecast.verdict is :palindrome_in(_)
     or forecast.stages[1..].any(stage => @mint.absorbed(stage) is not none)
   if has_later_chance { :press } else { :absorb }
-}
-
-fn Works.has_foreman_on(self, id: Size) -> Bool {
-  @mint.workshop.has_foreman() and @drives[id].uses_foreman
 }
