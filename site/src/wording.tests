@@ -5,3 +5,9 @@ expect brief(coins("123456789"), room: 8) == "123…789"
 expect gems(1) == "1 gem" and gems(1200) == "1,200 gems"
 expect end_places(3, 4) == [2, 1, 0]
 expect end_places(9, 4) == [8, 7, 1, 0]
+
+test "at any range, a forecast that finds nothing says only how far it looked" {
+  count = each(2..=12)
+  expect verdict(:none_within(count)) == "No palindrome in the next {count} presses"
+  expect verdict(:palindrome_in(count)) == "A palindrome in {count} presses"
+}

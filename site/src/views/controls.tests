@@ -65,3 +65,11 @@ test "a swap that's left half done costs nothing" {
   expect tab.count(css(".hint")) == 0
   expect note(tab, "swap") == "1 swap left. Pick a digit to move."
 }
+
+test "a picked digit isn't carried into the next run" {
+  tab = open_game(mint_at("1675", swappers: 1))
+  tab.click("Digit 1: 1")
+  tab.click("Melt down")
+  tab.click("Melt it")
+  expect balance(tab) == "59" and note(tab, "swap") == "1 swap left. Pick a digit to move."
+}

@@ -61,3 +61,9 @@ test "a nine that only carries because of its neighbor is marked on that side al
   tab = open_game(mint_at("4975"))
   expect tab.texts(css("li:first-child .carries")) == ["4", "9", "7"]
 }
+
+test "a machine that would leave a palindrome is tagged too" {
+  // Its price leaves 1221. A tool's leaves over 20,000 more than 23433432.
+  tab = open_game(mint_at("23456653"))
+  expect tab.texts(css("li:first-child .chance")) == ["Buy"]
+}

@@ -1,4 +1,4 @@
-import test_tabs { BrowserTab, css, wait }
+import test_tabs { BrowserTab, css, open_tab, wait }
 import ../helpers { balance, mint_at, open_game, press }
 
 with test_tabs
@@ -56,4 +56,64 @@ test "the ledger tells two machines' first runs apart" {
 
   // 196 less 33 is trimmed to 161, and 9988 less 121 to 9779.
   expect tab.texts(css(".ledger tbody button")) == ["9779", "161"]
+}
+
+fn states(tab: BrowserTab) -> List<Text> { tab.texts(css("[role=tab] .state")) }
+
+test "Hold and Run belong to the machine on show" {
+  tab = with_two_machines()
+  tab.click(css(".name", text: "Machine 2"))
+  tab.click("Hold")
+  expect states(tab) == ["Held", "Held"]
+  tab.click("Run")
+  expect states(tab) == ["Held", "4 digits"]
+}
+
+test "a row of the forecast presses and holds the machine on show" {
+  tab = with_two_machines()
+  tab.click("Run")
+  tab.click(css(".name", text: "Machine 2"))
+  tab.click(css("li:nth-child(3) .stage"))
+  expect balance(tab) == "18887" and states(tab) == ["3 digits", "Held"]
+}
+
+test "only the machine on show waits for the pointer, and for three seconds" {
+  tab = with_two_machines()
+  tab.click("Run")
+  tab.click(css(".name", text: "Machine 2"))
+  wait(2s)
+  tab.hover(css("[data-ware=swapper] h3"))
+  wait(2900ms)
+  expect balance(tab) == "1997" and states(tab)[0] == "4 digits"
+  wait(200ms)
+  expect balance(tab) == "9988"
+}
+
+test "each machine has its own swaps, hints and hold" {
+  tab = with_two_machines(swappers: 1)
+  tab.click("Digit 1: 1")
+  tab.click("Digit 2: 9")
+  tab.click("Run")
+  tab.click(css(".name", text: "Machine 2"))
+  expect tab.texts(css(".swap-note")) == ["1 swap left. Pick a digit to move."]
+
+  // 1997 has two carries. Moving its 1 gives 9197 or 9917, with four, or 7991 with two.
+  tab.click("Digit 1: 1")
+  expect tab.texts(css(".hint")) == ["", "+2", "+2", "0"]
+  expect states(tab) == ["3 digits", "Held"]
+  tab.click("Digit 4: 7")
+  expect balance(tab) == "7991"
+}
+
+test "a tab goes back to the first machine when another erases the game" {
+  tab = with_two_machines()
+  tab.click(css(".name", text: "Machine 2"))
+  other = open_tab("/")
+  other.click("How to play")
+  other.click("Erase the game")
+  other.click("Erase")
+  wait(100ms)
+  expect balance(tab) == "19"
+  press(tab, 1)
+  expect balance(other) == "110"
 }
