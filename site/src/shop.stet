@@ -17,6 +17,9 @@ const machine_price_lengths = [8, 24, 60, 150, 400]
 
 pub const max_machines = machine_price_lengths.size + 1
 
+// The page and its medals speak of six, so another price can't be slipped in unnoticed.
+claim max_machines == 6
+
 // The price of one more, for someone who has `owned` already, or none if it's sold out. Balances
 // grow by digits and not by coins, so prices do too.
 pub fn price_of(ware: Ware, owned: Count) -> Number? {
