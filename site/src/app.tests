@@ -63,7 +63,7 @@ test "the presses missed while the tab was hidden are made up for, and reported"
 
   // 121, 1111, 4884 and 44044 pay 6, 12, 16 and 30 gems, and then 196 swells.
   expect gems(tab) == "64 gems"
-  expect tab.is_visible("While you were away, the mint made 297 presses and paid 64 gems.")
+  expect tab.is_visible("While you were away, the mint made 300 presses and paid 64 gems.")
 }
 
 test "a running machine goes on while the page is closed" {
@@ -72,7 +72,7 @@ test "a running machine goes on while the page is closed" {
   first.close()
   wait(8s)
   tab = open_tab("/")
-  expect (balance(tab), gems(tab)) == ("59", "6 gems")
+  expect (balance(tab), gems(tab)) == ("154", "6 gems")
 }
 
 test "two tabs share one game, and don't press twice or pay twice" {

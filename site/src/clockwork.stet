@@ -9,6 +9,7 @@ import ./shop { max_machines }
 import ./workshop { Upgrade }
 
 // A machine rests for this long after a bonus, on top of its beat, so that the coin can be seen.
+// One that's still catching up doesn't, since that would use up the presses that it's owed.
 const rest_after_bonus = 1500ms
 
 // A machine waits this long for a player who's weighing up a choice.
@@ -98,12 +99,15 @@ pub fn Works.play(edit self, id: Size, move: Move, now: Moment) -> Bonus? {
   bonus = @mint.play(id, move)
   @records.note(bonus, @mint.machines[id].balance.length())
   if move is :buy(:machine, _) { @start(@mint.machines.size - 1, now) }
-  rest = if bonus is none { 0s } else { rest_after_bonus }
   match @drives[id].motor {
     // A machine that's still catching up keeps the presses that it's owed.
-    :running(due) => @start(id, min(due, now) + rest)
-    :held_for_run => if bonus is not none { @start(id, now + rest) }
+    :running(due) => @start(id, min(due, now))
+    :held_for_run => if bonus is not none { @start(id, now) }
     :held => {}
+  }
+
+  if bonus is not none and @drives[id].motor is :running(next) and next > now {
+    @drives[id].motor = :running(next + rest_after_bonus)
   }
 
   bonus
@@ -222,7 +226,10 @@ pub fn Works.run_until(edit self, now: Moment) -> Tally {
       or (move == :absorb and old @mint.workshop.has_foreman() and old @drives[id].uses_foreman)
   }
 
-  claim before Works.play(_, _, _, due) { due <= now }
+  claim before Works.play(works, id, _, _) {
+    works.drives[id].motor is :running(due) and due <= now
+  }
+
   claim only_due_have_moved(old self, self, @mint.machines.size, now)
 
   // The page asks again for as long as anything is due, so each slice has to get somewhere.
@@ -257,7 +264,7 @@ pub fn Works.run_until(edit self, now: Moment) -> Tally {
       :running(due) = @drives[id].motor else break
       if due > now { break }
       digits += @mint.machines[id].balance.length()
-      bonus = @play(id, @own_move(id), due) catch _ { panic("a machine's own move was refused") }
+      bonus = @play(id, @own_move(id), now) catch _ { panic("a machine's own move was refused") }
       tally = tally.plus(Tally { presses: 1, gems: bonus?.gems() else 0 })
     }
   }

@@ -123,8 +123,8 @@ fn Model.beat(self) -> Duration {
   [2400ms, 1800ms, 1300ms, 900ms, 600ms, 400ms, 250ms][@level(:flywheel)]
 }
 
-// This and the next two return false for a refusal.
-fn Model.play(edit self, id: Size, move: Move, now: Moment) -> Bool {
+// This and the next two return false for a refusal. A machine only rests if it's up to date.
+fn Model.play(edit self, id: Size, move: Move, now: Moment, rest: Duration = 1500ms) -> Bool {
   left = @outcome(id, move) else return false
   @runs[id].steps += 1
   match move {
@@ -148,7 +148,7 @@ fn Model.play(edit self, id: Size, move: Move, now: Moment) -> Bool {
       (Coin { machine: id, run: run.number, seed: run.seed, palindrome: left, gems }, move)
     )
     @runs[id] = Run.start(id, run.number + 1)
-    if not @timers[id].is_held { @timers[id].next = now + 1500ms + @beat() }
+    if not @timers[id].is_held { @timers[id].next = now + rest + @beat() }
   }
 
   true
@@ -187,7 +187,7 @@ fn Model.run_until(edit self, now: Moment) -> Int {
   var moves = 0
   for id in 0..@runs.size {
     while @timers[id].next is some(next) and next <= now {
-      _ = @play(id, @own_move(id), next)
+      _ = @play(id, @own_move(id), next, rest: if next + @beat() > now { 1500ms } else { 0s })
       moves += 1
     }
   }
