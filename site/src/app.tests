@@ -66,6 +66,23 @@ test "the presses missed while the tab was hidden are made up for, and reported"
   expect tab.is_visible("While you were away, the mint made 300 presses and paid 64 gems.")
 }
 
+test "a machine that's held while it catches up makes the rest of its presses when it runs" {
+  tab = open_game(mint_at("879".repeat(2000)))
+  tab.click("Run")
+  tab.hide()
+  wait(1h)
+  tab.show()
+  wait(10ms)
+  tab.click("Hold")
+  wait(1m)
+  expect tab.has_text(css(".facts"), " 50 steps")
+
+  // It makes one new press, and the 250 that it was owed.
+  tab.click("Run")
+  wait(4s)
+  expect tab.has_text(css(".facts"), " 301 steps")
+}
+
 test "a running machine goes on while the page is closed" {
   first = open_tab("/")
   first.click("Run")
