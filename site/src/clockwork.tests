@@ -43,13 +43,13 @@ test "a clock that's set back doesn't stop the machine" {
 test "a hold for the run ends with the run, and a plain hold doesn't" {
   now = Clock.now()
   var works = running(mint_at("110"), now)
-  works.hold_for_run(0)
+  works.hold_for_run(0, now)
   expect not works.is_due(now + 1h)
   _ = works.play(0, :press, now)
   expect works.drives[0].motor == :running(now + 3900ms)
 
-  works.hold(0)
-  works.hold_for_run(0)
+  works.hold(0, now)
+  works.hold_for_run(0, now)
   for _ in 0..3 { _ = works.play(0, :press, now) }
   works.melt(0, none, now)
   expect works.mint.machines[0].run == 4 and works.drives[0].motor == :held
@@ -146,8 +146,8 @@ type Meddling = hold | hold_for_run | start | linger | melt | press_ahead(Row) |
 
 fn meddle(edit works: Works, meddling: Meddling, now: Moment) {
   match meddling {
-    :hold => works.hold(0)
-    :hold_for_run => works.hold_for_run(0)
+    :hold => works.hold(0, now)
+    :hold_for_run => works.hold_for_run(0, now)
     :start => works.start(0, now)
     :linger => works.linger(0, now)
     :melt => works.melt(0, none, now)

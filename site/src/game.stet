@@ -64,11 +64,11 @@ pub fn upgrade(upgrade: Upgrade) { change((works, _, _) => works.upgrade(upgrade
 
 pub fn set_foreman(is_on: Bool) { change((works, id, _) => works.set_foreman(id, is_on)) }
 
-pub fn hold_for_run() { change((works, id, _) => works.hold_for_run(id)) }
+pub fn hold_for_run() { change((works, id, now) => works.hold_for_run(id, now)) }
 
 pub fn toggle_motor() {
   was_running = @is_running
-  change((works, id, now) => if was_running { works.hold(id) } else { works.start(id, now) })
+  change((works, id, now) => if was_running { works.hold(id, now) } else { works.start(id, now) })
 }
 
 pub fn erase() {

@@ -286,7 +286,7 @@ fn Game.take_step(edit self, pick: u8, step: Step) {
     }
     :hold => {
       (@model.timers[id].next, @model.timers[id].is_held) = (none, true)
-      @works.hold(id)
+      @works.hold(id, @now)
     }
     :set_foreman(is_on) => {
       @model.timers[id].has_foreman = is_on

@@ -12,10 +12,12 @@ const saved = """
   \{"id":1,"run":1,"seed":"1997","balance":"1979","steps":1,"swaps_used":1,"gems_earned":0}],
   "absorbers":2,"swappers":1,"workshop":\{"levels":[["flywheel",1]]},"gems_spent":15,"ledger":[
   \{"machine":0,"run":1,"seed":"23456789","palindrome":"1331","steps":3,"cause":"purchase"}]},
-  "drives":[\{"motor":\{"running":"2027-03-01T09:00:03.900252Z"},"uses_foreman":true},
-  \{"motor":"held","uses_foreman":false},\{"motor":"held_for_run","uses_foreman":true},
-  \{"motor":"held_for_run","uses_foreman":true},\{"motor":"held_for_run","uses_foreman":true},
-  \{"motor":"held_for_run","uses_foreman":true}],
+  "drives":[\{"motor":\{"running":"2027-03-01T09:00:03.900252Z"},"uses_foreman":true,"stored":0},
+  \{"motor":"held","uses_foreman":false,"stored":7},
+  \{"motor":"held_for_run","uses_foreman":true,"stored":0},
+  \{"motor":"held_for_run","uses_foreman":true,"stored":0},
+  \{"motor":"held_for_run","uses_foreman":true,"stored":0},
+  \{"motor":"held_for_run","uses_foreman":true,"stored":0}],
   "records":\{"bonuses":1,"longest_palindrome":4,"longest_balance":4,"causes":["purchase"]}}
   """
 
@@ -33,6 +35,12 @@ test "a saved game reads back, and is saved again just as it was" {
   expect json.encode(works) == saved.replace("\n", "")
 }
 
+test "a save from before drives stored presses still reads" {
+  older = saved.replace(`,"stored":0`, "").replace(`,"stored":7`, "")
+  works = json.try_decode<Works>(older) else panic("the save is unreadable")
+  expect json.encode(works) == saved.replace("\n", "").replace(`"stored":7`, `"stored":0`)
+}
+
 test "a save that breaks a rule is refused" {
   (good, bad) = each(
     (`"balance":"1979"`, `"balance":"1991"`),
@@ -43,7 +51,8 @@ test "a save that breaks a rule is refused" {
     (`"run":2`, `"run":1`),
     (`"swaps_used":1`, `"swaps_used":2`),
     (`"gems_spent":15`, `"gems_spent":53`),
-    (`{"motor":"held","uses_foreman":false},`, ""),
+    (`"stored":7`, `"stored":-1`),
+    (`{"motor":"held","uses_foreman":false,"stored":7},`, ""),
   )
   expect not reads(saved.replace(good, bad))
 }
