@@ -72,6 +72,19 @@ test "the machine waits while the pointer moves in the shop, but not for ever" {
   expect balance(tab) == "887"
 }
 
+test "the machine waits for the pointer even when long balances make its presses late" {
+  // This length is pressed every 350 ms, though a press is due every 250 ms.
+  tab = open_game(mint_at("879".repeat(10_000), levels: [(:flywheel, 6)]))
+  tab.click("Run")
+  wait(1s)
+  before = balance(tab)
+  tab.hover(css("[data-ware=swapper] h3"))
+  wait(2900ms)
+  expect balance(tab) == before
+  wait(1s)
+  expect balance(tab) != before
+}
+
 test "an offer looks as far ahead as the forecast does" {
   // Paying 33 leaves 79, which takes six presses.
   expect shelf(open_game(mint_at("112")), "swapper", ".price .leads")
