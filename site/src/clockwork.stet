@@ -190,13 +190,13 @@ pub fn Works.press_ahead(edit self, id: Size, presses: Int, now: Moment) {
   }
 }
 
-// Puts off a running machine's next press. One that's still catching up is left to do so.
+// Puts off a running machine's next press.
 pub fn Works.linger(edit self, id: Size, now: Moment) {
   // However far behind it is, it has no press due for the next three seconds.
   claim if @drives[id].motor is :running(due) { due >= now + 3s }
 
-  if @drives[id].motor is :running(due) and now < due < now + linger_time {
-    @drives[id].motor = :running(now + linger_time)
+  if @drives[id].motor is :running(due) and due < now + linger_time {
+    @drives[id].set_motor(:running(now + linger_time), @mint.workshop, now)
   }
 }
 

@@ -92,8 +92,11 @@ test "lingering puts off the next press, but loses none that are owed" {
   var works = running(mint_at("196"), now)
   works.linger(0, now + 2s)
   expect not works.is_due(now + 4s)
+
+  // Eleven are owed by now, and they follow the next.
   works.linger(0, now + 29s)
-  expect works.run_until(now + 29s).presses == 11
+  expect not works.is_due(now + 31s)
+  expect works.run_until(now + 32s).presses == 12
 }
 
 test "a move takes the place of one press, and doesn't cancel the others that are owed" {
