@@ -1,5 +1,5 @@
 import test_tabs { css, open_tab, role, wait }
-import ./helpers { balance, gems, mint_at, open_game, press, row }
+import ./helpers { balance, fast_machines, gems, mint_at, open_game, open_running, press, row }
 import ./workshop { Upgrade }
 
 with test_tabs
@@ -81,6 +81,12 @@ test "a machine that's held while it catches up makes the rest of its presses wh
   tab.click("Run")
   wait(4s)
   expect tab.has_text(css(".facts"), " 301 steps")
+}
+
+test "a player who's watching six fast machines isn't welcomed back" {
+  tab = open_running(fast_machines(6, "879".repeat(7000)))
+  wait(4s)
+  expect tab.count(css(".toast"), showing: "While you were away") == 0
 }
 
 test "a running machine goes on while the page is closed" {

@@ -31,11 +31,32 @@ pub fn mint_at(
   json.try_decode<Mint>(saved) else panic("that isn't a possible game")
 }
 
+// Several machines that all have this balance, and the fastest flywheel.
+pub fn fast_machines(count: Int, balance: Str) -> Mint {
+  machines = List.filled_by(
+    count,
+    id => json.fill(`{"id": ?, "run": 1, "seed": "196", "balance": ?}`, id, balance),
+  )
+  saved = `{"workshop": {"levels": [["flywheel", 6]]}, "machines": [` + machines.join(",") + "]}"
+  json.try_decode<Mint>(saved) else panic("that isn't a possible game")
+}
+
 // Opens the page on a saved game, whose machines are held until their runs end.
 pub fn open_game(mint: Mint) -> BrowserTab {
   tab = open_blank_tab()
   tab.store(:local, "mint", json.encode(Works.of(mint)))
   tab.visit("/")
+  tab
+}
+
+// The same, with every machine running.
+pub fn open_running(mint: Mint) -> BrowserTab {
+  tab = open_game(mint)
+  for _ in mint.machines {
+    tab.press("h")
+    tab.press("n")
+  }
+
   tab
 }
 
