@@ -1,4 +1,4 @@
-import test_tabs { css, open_tab, role, wait }
+import test_tabs { BrowserTab, becomes_true, css, open_tab, role, wait }
 import ./helpers { balance, fast_machines, gems, mint_at, open_game, open_running, press, row }
 import ./workshop { Upgrade }
 
@@ -83,10 +83,25 @@ test "a machine that's held while it catches up makes the rest of its presses wh
   expect tab.has_text(css(".facts"), " 301 steps")
 }
 
+fn welcomes(tab: BrowserTab) -> Int { tab.count(css(".toast"), showing: "While you were away") }
+
+test "the welcome comes once after an absence, and at no other time, for a mint of any size" {
+  set_time_limit(2m)
+  tab = open_running(fast_machines(each(1, 6), "879".repeat(each(1, 1000, 7000))))
+  wait(5s)
+  expect welcomes(tab) == 0
+  tab.hide()
+  wait(15s)
+  tab.show()
+  expect becomes_true(1m, () => welcomes(tab) == 1)
+  wait(11s)
+  expect welcomes(tab) == 0
+}
+
 test "a player who's watching six fast machines isn't welcomed back" {
   tab = open_running(fast_machines(6, "879".repeat(7000)))
   wait(4s)
-  expect tab.count(css(".toast"), showing: "While you were away") == 0
+  expect welcomes(tab) == 0
 }
 
 test "a running machine goes on while the page is closed" {
