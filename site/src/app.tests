@@ -83,6 +83,17 @@ test "a machine that's held while it catches up makes the rest of its presses wh
   expect tab.has_text(css(".facts"), " 301 steps")
 }
 
+test "the welcome counts the presses that were put off for the pointer" {
+  tab = open_running(mint_at("879".repeat(2000)))
+  tab.hide()
+  wait(1h)
+  tab.show()
+  wait(10ms)
+  tab.hover(css("[data-ware=swapper] h3"))
+  wait(4s)
+  expect tab.is_visible("While you were away, the mint made 301 presses and paid 0 gems.")
+}
+
 fn welcomes(tab: BrowserTab) -> Int { tab.count(css(".toast"), showing: "While you were away") }
 
 test "the welcome comes once after an absence, and at no other time, for a mint of any size" {

@@ -226,6 +226,11 @@ pub fn Works.is_due(self, now: Moment) -> Bool {
   @drives[..@mint.machines.size].any(drive => drive.is_due(now))
 }
 
+// A machine that waits for the pointer isn't due, but may still have presses to make up.
+pub fn Works.is_catching_up(self, now: Moment) -> Bool {
+  @is_due(now) or @drives.any(drive => drive.motor is :running(_) and drive.stored > 0)
+}
+
 fn Drive.is_due(self, now: Moment) -> Bool {
   @motor is :running(due) and not (now < due <= now + longest_wait)
 }

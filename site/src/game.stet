@@ -8,7 +8,8 @@ import ./seeds { Seed }
 import ./wording
 import ./workshop { Upgrade }
 
-// Fewer presses than this at once aren't worth a word of welcome.
+// A shorter absence, or one that brings fewer presses, isn't worth a word of welcome.
+const absence_worth_telling = 10s
 const presses_worth_telling = 25
 
 live store = storage.slot("mint", Works(), shows_notice: false)
@@ -79,19 +80,24 @@ pub fn erase() {
 // A hidden tab does nothing, and catches up when it's shown. Presses go by the saved due times, so
 // two open tabs don't make the machines any faster.
 task keep_time {
-  var tally = Tally {}
+  // From the player's return until the machines have caught up, this is what they've done.
+  var tally: Tally? = Tally {}
+  var awaited = Clock.now()
   loop {
     while not Window.is_visible() { await Window.wait_for(["visibilitychange"]) }
     now = Clock.now()
+    if tally is none and now - awaited >= absence_worth_telling { tally = Tally {} }
     if @store.value.is_due(now) {
-      tally = tally.plus(@store.change(works => works.run_until(now)))
+      slice = @store.change(works => works.run_until(now))
+      tally = tally?.plus(slice)
     }
 
-    if not @store.value.is_due(now) {
-      if tally.presses >= presses_worth_telling { welcome_back(tally) }
-      tally = Tally {}
+    if tally is some(total) and not @store.value.is_catching_up(now) {
+      if total.presses >= presses_worth_telling { welcome_back(total) }
+      tally = none
     }
 
+    awaited = Clock.now() + breather()
     await sleep(breather())
   }
 }
