@@ -27,3 +27,62 @@ test "melting 110 coins doesn't melt a fortune that another tab has made since" 
   tab.click("Melt it")
   expect balance(tab) == "1186060307891929990"
 }
+
+// The first machine has 52514 coins, and can use every control. The second has 1997.
+fn open_two_machines() -> BrowserTab {
+  var rich = mint_at("23507946", absorbers: 1, swappers: 1, gems: 500)
+  _ = rich.play(0, :buy(:machine, :price)) catch _ { panic("a machine is too dear") }
+  open_game(rich)
+}
+
+type Control = press | absorb | swap | buy | row | melt | upgrade
+
+// Uses a control, and calls `meanwhile` just before the last click.
+fn use(tab: BrowserTab, control: Control, meanwhile: fn() fails Refused) {
+  if control == :swap { tab.click("Digit 2: 2") }
+  if control == :melt { tab.click("Melt down") }
+  meanwhile()
+  tab.click(match control {
+    :press => "Press"
+    :absorb => "Absorb"
+    :swap => "Digit 4: 1"
+    :buy => css("[data-ware=absorber] .price")
+    :row => css("li:nth-child(3) .stage")
+    :melt => "Melt it"
+    :upgrade => "Flywheel for 15 gems"
+  })
+}
+
+type News = pressed | melted | bought_a_tool | upgraded | erased
+
+test "no control acts on a balance or at a price that the page hadn't shown" {
+  tab = open_two_machines()
+  news = each(News.all)
+  var newest = saved(tab).mint
+  use(tab, each(Control.all), () => {
+    change_elsewhere(tab, works => match news {
+      :pressed => _ = works.play(0, :press, Clock.now())
+      :melted => works.melt(0, none, Clock.now())
+      :bought_a_tool => _ = works.play(1, :buy(:absorber, :price), Clock.now())
+      :upgraded => works.upgrade(:flywheel)
+      :erased => works = Works()
+    })
+
+    newest = saved(tab).mint
+  })
+
+  expect saved(tab).mint == newest
+  expect tab.count(css(".toast"), showing: "nothing was done") == 1
+  expect balance(tab) == newest.machines[0].balance.text()
+}
+
+test "every control still works when another tab has only pressed another machine" {
+  (tab, control) = (open_two_machines(), each(Control.all))
+  var newest = saved(tab).mint
+  use(tab, control, () => {
+    change_elsewhere(tab, works => { _ = works.play(1, :press, Clock.now()) })
+    newest = saved(tab).mint
+  })
+
+  expect saved(tab).mint != newest and saved(tab).mint.machines[1] == newest.machines[1]
+}
