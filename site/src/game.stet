@@ -34,8 +34,14 @@ pub live stage = @forecast.stages[0]
 // Changes the newest saved game. The page only offers what's allowed, so a refusal means that
 // another tab got there first.
 fn change(make_change: pure fn(edit Works, Size, Moment) fails Refused) {
-  (id, now) = (@selected, Clock.now())
-  @store.change(works => make_change(edit works, id, now)) catch _ {
+  (id, now, shown) = (@selected, Clock.now(), @mint)
+  @store.change(works => {
+    newest = copy works.mint
+    make_change(edit works, id, now)
+
+    // A machine can always be held or started, but nothing is spent on terms that weren't shown.
+    if works.mint != newest and not newest.offers_same(shown, id) { fail Refused {} }
+  }) catch _ {
     toasts.show("The game has just moved on in another tab, so nothing was done.", kind: :warning)
   }
 }

@@ -177,6 +177,23 @@ pub fn Mint.outcome(self, id: Size, move: Move) -> Number? {
   }
 }
 
+// Whether a machine's moves, and the workshop, are just as they are in another mint.
+pub fn Mint.offers_same(self, other: Mint, id: Size) -> Bool {
+  claim if result {
+    every move: Move { @outcome(id, move) == other.outcome(id, move) }
+  }
+
+  claim if result {
+    every upgrade: Upgrade {
+      @workshop.next_rung(upgrade) == other.workshop.next_rung(upgrade)
+    }
+  }
+
+  @machines.get(id) == other.machines.get(id)
+    and Ware.all.all(ware => @owned(ware) == other.owned(ware))
+    and @workshop == other.workshop
+}
+
 // Makes a move on a machine, and returns the bonus if it paid one.
 pub fn Mint.play(edit self, id: Size, move: Move) -> Bonus? {
   // A move that's refused changes nothing. One that's made pays just when it leaves a palindrome.
