@@ -4,8 +4,10 @@ import widgets/dialog
 import widgets/toasts
 import widgets/tooltips
 import ./chimes
+import ./clockwork { keeps_runs_ended }
 import ./commands
 import ./game
+import ./mint { keeps_purchases }
 import ./views/every_digit { EveryDigit }
 import ./views/forecast_panel { ForecastPanel }
 import ./views/help { Help }
@@ -21,6 +23,12 @@ import ./wording
 // The saved game is only erased after a yes, and no other handler writes over it.
 claim before game.erase() { dialog.confirm returned true }
 claim never uses Storage.set except [game.change, game.erase, game.keep_time]
+
+// Whatever code is passed to `game.change`, it can't take back a purchase, or bring back a run so
+// that it could pay again.
+claim before game.check_change(newest, changed, _, _) {
+  keeps_purchases(newest, changed) and keeps_runs_ended(newest, changed)
+}
 
 view Page() {
   <div class="page dark" on.keydown={commands.hear(event)}>

@@ -50,7 +50,7 @@ pub type Works {
 
 pub Works is Json
 
-spec fn keeps_runs_ended(before: Mint, after: Mint) -> Bool {
+pub spec fn keeps_runs_ended(before: Mint, after: Mint) -> Bool {
   every id, was in before.machines {
     after.machines.get(id) is some(machine) and machine.run >= was.run
   }

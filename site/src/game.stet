@@ -3,7 +3,7 @@ import storage
 import widgets/toasts
 import ./clockwork { Tally, Works }
 import ./forecast { look_ahead }
-import ./mint { Move, Refused }
+import ./mint { Mint, Move, Refused }
 import ./seeds { Seed }
 import ./wording
 import ./workshop { Upgrade }
@@ -38,12 +38,15 @@ fn change(make_change: pure fn(edit Works, Size, Moment) fails Refused) {
   @store.change(works => {
     newest = copy works.mint
     make_change(edit works, id, now)
-
-    // A machine can always be held or started, but nothing is spent on terms that weren't shown.
-    if works.mint != newest and not newest.offers_same(shown, id) { fail Refused {} }
+    check_change(newest, works.mint, shown, id)
   }) catch _ {
     toasts.show("The game has just moved on in another tab, so nothing was done.", kind: :warning)
   }
+}
+
+// A machine can always be held or started, but nothing is spent on terms that weren't shown.
+fn check_change(newest: Mint, changed: Mint, shown: Mint, id: Size) {
+  if changed != newest and not newest.offers_same(shown, id) { fail Refused {} }
 }
 
 pub fn select(id: Size) { @chosen = id }
