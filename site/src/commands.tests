@@ -1,5 +1,8 @@
-import test_tabs { css, wait }
+import json
+import test_tabs { BrowserTab, css, wait }
+import ./clockwork { Works }
 import ./helpers { balance, gems, mint_at, open_game }
+import ./mint { Mint }
 
 with test_tabs
 
@@ -42,4 +45,29 @@ test "the game is only erased after a yes, even from the second machine" {
   tab.click("Erase the game")
   tab.click("Erase")
   expect (balance(tab), gems(tab), tab.count(css("dialog"))) == ("19", "0 gems", 0)
+}
+
+// Replaces the saved game, as if it had been erased in another tab and played back to this point.
+fn erase_and_replay(tab: BrowserTab, to: Mint) {
+  for works in [Works(), Works.of(to)] {
+    tab.store(:local, "mint", json.encode(works))
+    wait(100ms)
+  }
+}
+
+test "a digit picked before the game was erased isn't picked again in the new one" {
+  tab = open_game(mint_at("1675", swappers: 1, steps: 3))
+  tab.click("Digit 1: 1")
+  erase_and_replay(tab, mint_at("1675", swappers: 1, steps: 3))
+  tab.click("Digit 2: 6")
+  expect balance(tab) == "1675"
+}
+
+test "buying a machine doesn't jump to it because it was on show in an erased game" {
+  tab = open_game(mint_at("23455628"))
+  tab.click(css("[data-ware=machine] .price"))
+  tab.press("n")
+  erase_and_replay(tab, mint_at("23455628"))
+  tab.click(css("[data-ware=machine] .price"))
+  expect balance(tab) == "196"
 }
