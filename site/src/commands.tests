@@ -1,5 +1,5 @@
 import json
-import test_tabs { BrowserTab, css, wait }
+import test_tabs { BrowserTab, css, open_tab, wait }
 import ./clockwork { Works }
 import ./helpers { balance, gems, mint_at, open_game }
 import ./mint { Mint }
@@ -70,4 +70,18 @@ test "buying a machine doesn't jump to it because it was on show in an erased ga
   erase_and_replay(tab, mint_at("23455628"))
   tab.click(css("[data-ware=machine] .price"))
   expect balance(tab) == "196"
+}
+
+test "whatever was chosen before an erase, the next game looks as it does on a fresh page" {
+  var twins = mint_at("23455628", swappers: 1)
+  _ = twins.play(0, :buy(:machine, :price))
+  tab = open_game(twins)
+  if each(false, true) { tab.press("n") }
+  if each(false, true) { tab.click("Digit 1: 1") }
+  eraser = if each(false, true) { open_tab("/") } else { tab }
+  for button in ["How to play", "Erase the game", "Erase"] { eraser.click(button) }
+  wait(100ms)
+  tab.store(:local, "mint", json.encode(Works.of(twins)))
+  wait(100ms)
+  expect tab.texts(css("main")) == open_tab("/").texts(css("main"))
 }
