@@ -81,9 +81,13 @@ pub fn toggle_motor() {
   change((works, id, now) => if was_running { works.hold(id, now) } else { works.start(id, now) })
 }
 
-pub fn erase() {
-  @chosen = 0
-  @store.set(Works())
+pub fn erase() { @store.set(Works()) }
+
+// The chosen machine is gone if the game has been erased, in this tab or another.
+task drop_choice {
+  restart on @selected
+
+  @chosen = @selected
 }
 
 // A hidden tab does nothing, and catches up when it's shown. Presses go by the saved due times, so

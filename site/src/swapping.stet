@@ -2,18 +2,18 @@
 import ./forecast { Stage }
 import ./game
 
-// A pick belongs to one step of one run, so it lapses as soon as anything else moves the balance.
-data Pick { turn: (Int, Int, Int), place: Size }
-
 // What swapping the picked digit with another would do.
 pub type Hint = palindrome | carries(change: Int)
 
-var pick: Pick? = none
-
-live turn = (game.machine.id, game.machine.run, game.machine.steps)
-
+pub var picked: Size? = none
 pub live swaps_left = game.mint.swaps_left(game.selected)
-pub live picked: Size? = if @pick is some(pick) and pick.turn == @turn { pick.place } else { none }
+
+// A pick belongs to one step of one run, so it lapses as soon as anything else moves the balance.
+task drop_pick {
+  restart on game.machine.id, game.machine.run, game.machine.steps
+
+  cancel()
+}
 
 // Returns none if there's no pick, or if the swap isn't allowed.
 pub fn hint_for(place: Size) -> Hint? {
@@ -26,7 +26,7 @@ pub fn choose(place: Size) {
   match @picked {
     none => {
       game.hold_for_run()
-      @pick = Pick { turn: @turn, place }
+      @picked = place
     }
     some(first) => {
       if first != place { game.play(:swap(first, place)) }
@@ -35,4 +35,4 @@ pub fn choose(place: Size) {
   }
 }
 
-pub fn cancel() { @pick = none }
+pub fn cancel() { @picked = none }
