@@ -1,5 +1,5 @@
 import test_tabs { css, open_tab }
-import ../helpers { press }
+import ../helpers { mint_at, open_game, press }
 
 with test_tabs
 
@@ -18,4 +18,12 @@ test "the goal moves on as medals are won, and each is announced once" {
 
   // The third run was cut short at 33, and the fourth has got from 79 to 14003.
   expect tab.texts(css(".records dd")) == ["3", "4 digits", "5 digits"]
+}
+
+test "an engraved number counts toward the longest balance" {
+  tab = open_game(mint_at("19", levels: [(:engraver, 2)]))
+  tab.click("Melt down")
+  tab.click(css(".famous strong", text: "10911"))
+  tab.click("Melt it")
+  expect tab.texts(css(".records dd")) == ["0", "0 digits", "5 digits"]
 }
