@@ -45,6 +45,10 @@ pub type Works {
     keeps_purchases(old @mint, @mint) and keeps_runs_ended(old @mint, @mint)
   }
   claim every method except [upgrade] { @mint.purse() >= old @mint.purse() }
+  // No balance outgrows the record for the longest. An older save may have one that has.
+  claim every method {
+    if is_record_true(old self) { is_record_true(self) }
+  }
   // A machine that the player has held stays held until they start it.
   claim every method except [start] { keeps_holds(old self, self) }
 
@@ -53,6 +57,12 @@ pub Works is Json
 pub spec fn keeps_runs_ended(before: Mint, after: Mint) -> Bool {
   every id, was in before.machines {
     after.machines.get(id) is some(machine) and machine.run >= was.run
+  }
+}
+
+spec fn is_record_true(works: Works) -> Bool {
+  every machine in works.mint.machines {
+    machine.balance.digits.size <= works.records.longest_balance
   }
 }
 
