@@ -121,7 +121,7 @@ pub fn Works.play(edit self, id: Size, move: Move, now: Moment) -> Bonus? {
   }
 
   bonus = @mint.play(id, move)
-  @records.note(bonus, @mint.machines[id].balance.length())
+  @records.note(bonus, @mint.longest_balance())
   if move is :buy(:machine, _) { @start(@mint.machines.size - 1, now) }
   match @drives[id].motor {
     // If the machine is still catching up, this move takes the place of just one press.
@@ -213,9 +213,10 @@ pub fn Works.linger(edit self, id: Size, now: Moment) {
 pub fn Works.melt(edit self, id: Size, seed: Seed?, now: Moment) {
   claim succeeds == (old @mint).can_melt(id, seed)
   claim if fails { identical(self, old self) } else { is_melted(old @mint, id, seed, @mint) }
-  claim identical(@records, old @records)
+  claim identical(@records, Records { ..old @records, longest_balance: @records.longest_balance })
 
   @mint.melt(id, seed)
+  @records.note(none, @mint.longest_balance())
   if @drives[id].motor != :held { @start(id, now) }
 }
 

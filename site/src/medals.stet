@@ -31,7 +31,7 @@ pub data Records {
 
 pub Records is Json
 
-// Takes note of a move's bonus, and of how long its machine's balance is now.
+// Takes note of a move's bonus, if any, and of how long the longest balance is now.
 pub fn Records.note(edit self, bonus: Bonus?, balance_length: Size) {
   @longest_balance = max(@longest_balance, balance_length)
   paid = bonus else return

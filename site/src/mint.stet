@@ -107,6 +107,11 @@ pub fn Mint.price(self, ware: Ware) -> Number? {
   shop.price_of(ware, @owned(ware))
 }
 
+// How many digits the longest of the balances has.
+pub fn Mint.longest_balance(self) -> Size {
+  @machines.map(machine => machine.balance.length()).max() else panic("a mint has a machine")
+}
+
 pub fn Mint.swaps_left(self, id: Size) -> Int { @swappers - @machines[id].swaps_used }
 
 // The palindrome that the absorbers would make of this stage. It takes one for each carry.
