@@ -51,6 +51,8 @@ pub type Works {
   }
   // A machine that the player has held stays held until they start it.
   claim every method except [start] { keeps_holds(old self, self) }
+  // Only the player's switch turns a foreman on or off.
+  claim every method except [set_foreman] { keeps_foremen(old self, self) }
 
 pub Works is Json
 
@@ -72,6 +74,18 @@ spec fn keeps_holds(before: Works, after: Works) -> Bool {
   }
 }
 
+spec fn keeps_foremen(before: Works, after: Works) -> Bool {
+  every id in 0..max_machines {
+    after.drives[id].uses_foreman == before.drives[id].uses_foreman
+  }
+}
+
+spec fn leaves_other_drives(before: Works, after: Works, id: Size) -> Bool {
+  every other in 0..before.mint.machines.size {
+    other == id or after.drives[other] == before.drives[other]
+  }
+}
+
 // What the machines did by themselves.
 pub data Tally { presses: Int = 0, gems: Int = 0 }
 
@@ -87,14 +101,20 @@ pub fn Works.of(take mint: Mint) -> Works {
 }
 
 pub fn Works.start(edit self, id: Size, now: Moment) {
+  claim @drives[id].motor is :running(_) and leaves_other_drives(old self, self, id)
+
   @drives[id].set_motor(:running(now + @mint.workshop.beat()), @mint.workshop, now)
 }
 
 pub fn Works.hold(edit self, id: Size, now: Moment) {
+  claim @drives[id].motor == :held and leaves_other_drives(old self, self, id)
+
   @drives[id].set_motor(:held, @mint.workshop, now)
 }
 
 pub fn Works.hold_for_run(edit self, id: Size, now: Moment) {
+  claim @drives[id].motor is not :running(_) and leaves_other_drives(old self, self, id)
+
   if @drives[id].motor != :held { @drives[id].set_motor(:held_for_run, @mint.workshop, now) }
 }
 
@@ -108,7 +128,12 @@ fn Drive.set_motor(edit self, motor: Motor, workshop: Workshop, now: Moment) {
   @motor = motor
 }
 
-pub fn Works.set_foreman(edit self, id: Size, is_on: Bool) { @drives[id].uses_foreman = is_on }
+pub fn Works.set_foreman(edit self, id: Size, is_on: Bool) {
+  claim @drives[id] == Drive { ..old @drives[id], uses_foreman: is_on }
+  claim leaves_other_drives(old self, self, id)
+
+  @drives[id].uses_foreman = is_on
+}
 
 // Makes a move, and gives a running machine a whole beat before its next press.
 pub fn Works.play(edit self, id: Size, move: Move, now: Moment) -> Bonus? {
@@ -119,6 +144,8 @@ pub fn Works.play(edit self, id: Size, move: Move, now: Moment) -> Bonus? {
   } else {
     identical((@mint, result), (old @mint).played(id, move))
   }
+
+  claim leaves_other_drives(old self, self, id)
 
   bonus = @mint.play(id, move)
   @records.note(bonus, @mint.longest_balance())
@@ -141,6 +168,7 @@ pub fn Works.play(edit self, id: Size, move: Move, now: Moment) -> Bonus? {
 pub fn Works.press_ahead(edit self, id: Size, presses: Int, now: Moment) {
   claim fails == (presses > 0 and id >= old @mint.machines.size)
   claim if fails { identical(@mint, old @mint) }
+  claim leaves_other_drives(old self, self, id)
   claim buys_nothing(old @mint, @mint)
   claim every other, machine in old @mint.machines {
     other == id or @mint.machines[other] == machine
@@ -204,6 +232,7 @@ pub fn Works.press_ahead(edit self, id: Size, presses: Int, now: Moment) {
 pub fn Works.linger(edit self, id: Size, now: Moment) {
   // However far behind it is, it has no press due for the next three seconds.
   claim if @drives[id].motor is :running(due) { due >= now + 3s }
+  claim leaves_other_drives(old self, self, id)
 
   if @drives[id].motor is :running(due) and due < now + linger_time {
     @drives[id].set_motor(:running(now + linger_time), @mint.workshop, now)
@@ -214,6 +243,7 @@ pub fn Works.melt(edit self, id: Size, seed: Seed?, now: Moment) {
   claim succeeds == (old @mint).can_melt(id, seed)
   claim if fails { identical(self, old self) } else { is_melted(old @mint, id, seed, @mint) }
   claim identical(@records, Records { ..old @records, longest_balance: @records.longest_balance })
+  claim leaves_other_drives(old self, self, id)
 
   @mint.melt(id, seed)
   @records.note(none, @mint.longest_balance())

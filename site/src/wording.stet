@@ -26,6 +26,9 @@ pub fn end_places(length: Int, room: Int) -> List<Int> {
   claim result.size == min(length, room) and every place in result { 0 <= place < length }
   claim every i in 1..result.size { result[i] < result[i - 1] }
 
+  // Any that are left out are in the middle.
+  claim every place in result { place >= length - room / 2 or place < room - room / 2 }
+
   shown = min(length, room)
   List.filled_by(shown, i => if i < room / 2 { length - 1 - i } else { shown - 1 - i })
 }
