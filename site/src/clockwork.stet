@@ -302,7 +302,9 @@ pub fn Works.run_until(edit self, now: Moment) -> Tally {
   for id in 0..@mint.machines.size {
     invariant buys_nothing(old @mint, @mint) and keeps_holds(old self, self)
     invariant tally.gems == @mint.purse() - old @mint.purse() and tally.gems >= 0
-    invariant only_due_have_moved(old self, self, id, now) and keeps_runs_ended(old @mint, @mint)
+
+    // The machines are taken in order, so none from this one on has moved yet.
+    invariant only_due_have_moved(old self, self, id, now)
     invariant tally.presses >= 0
       and (tally.presses > 0) == any other in 0..id { (old @drives[other]).is_due(now) }
 
@@ -314,7 +316,6 @@ pub fn Works.run_until(edit self, now: Moment) -> Tally {
       invariant buys_nothing(old @mint, @mint) and keeps_holds(old self, self)
       invariant tally.gems == @mint.purse() - old @mint.purse() and tally.gems >= 0
       invariant only_due_have_moved(old self, self, id + 1, now)
-      invariant keeps_runs_ended(old @mint, @mint)
 
       // This machine has been pressed only if it was due, and if it was, it will be.
       invariant if tally.presses > presses_before {
