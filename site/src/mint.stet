@@ -184,6 +184,7 @@ pub fn Mint.outcome(self, id: Size, move: Move) -> Number? {
 
 // Whether a machine's moves, and the workshop, are just as they are in another mint.
 pub fn Mint.offers_same(self, other: Mint, id: Size) -> Bool {
+  claim if identical(self, other) { result }
   claim if result {
     every move: Move { @outcome(id, move) == other.outcome(id, move) }
   }
