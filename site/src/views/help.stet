@@ -29,7 +29,7 @@ pub view Help(on.close) {
       " adds a balance to its own reversal: 19 + 91 = 110, and 110 + 011 = 121. "
       "A balance that reads the same backward is a " <strong>"palindrome"</strong> ". "
       "It pays its digits times the run's steps in gems, and a new run starts. "
-      "Every press, purchase and swap is a step."
+      "Every press, absorb, swap and purchase is a step."
     </p>
     <p>
       <strong>"Carries"</strong>
