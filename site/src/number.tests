@@ -1,5 +1,6 @@
 import big
 import json
+import system
 import ./helpers { coins }
 
 expect coins("19").digits == [9, 1]
@@ -30,10 +31,23 @@ test "a borrow runs through any number of zeros" {
   expect coins("99").minus(coins("100")) is none
 }
 
+// Unless it's told otherwise, the library stops at 5,000 digits.
+fn as_big(number: Number) -> big.Nat {
+  big.Nat.parse_decimal(number.text(), max_digits: system.no_limit) else panic("unreadable")
+}
+
+fn check_subtraction(a: Number, b: Number) {
+  expect a.minus(b)?.text() == as_big(a).checked_sub(as_big(b))?.decimal()
+}
+
 test "subtraction agrees with the library's big integers" (a: Number, b: Number) {
-  some(big_a) = big.Nat.parse_decimal(a.text()) else panic("unreadable")
-  some(big_b) = big.Nat.parse_decimal(b.text()) else panic("unreadable")
-  expect a.minus(b)?.text() == big_a.checked_sub(big_b)?.decimal()
+  check_subtraction(a, b)
+}
+
+test "it does so beyond 5,000 digits too" {
+  long = coins("1" + "0".repeat(5000))
+  check_subtraction(coins("0"), long)
+  check_subtraction(long, coins("196"))
 }
 
 test "a number is saved as its digits, in quotes, and reads back" (n: Number) {
