@@ -65,6 +65,12 @@ pub fn row(tab: BrowserTab, selector: Str) -> Text { tab.texts(css(".board {sele
 
 pub fn balance(tab: BrowserTab) -> Text { row(tab, ".tile") }
 pub fn gems(tab: BrowserTab) -> Text { tab.texts(css(".gems")).join("") }
+pub fn struck(tab: BrowserTab) -> List<Text> { tab.texts(css(".ledger tbody button")) }
+
+// The steps of the run on show, from a line such as "From 59 · 1 step · 3 digits".
+pub fn steps(tab: BrowserTab) -> Int {
+  tab.texts(css(".facts")).join("").words().list()[3].to_int() else panic("no steps are shown")
+}
 
 pub fn press(tab: BrowserTab, times: Int) {
   for _ in 0..times { tab.click("Press") }

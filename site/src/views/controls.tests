@@ -1,5 +1,5 @@
 import test_tabs { BrowserTab, css, wait }
-import ../helpers { balance, gems, mint_at, open_game, press }
+import ../helpers { balance, gems, mint_at, open_game, press, steps, struck }
 
 with test_tabs
 
@@ -13,6 +13,25 @@ test "absorbing is offered when there's an absorber for every carry, and pays wh
   expect note(tab, "absorb") == "Absorbing makes 6336, for 8 gems."
   tab.click("Absorb")
   expect (balance(tab), gems(tab)) == ("59", "8 gems")
+}
+
+test "the machine waits for the pointer over Absorb" {
+  tab = open_game(mint_at("196", absorbers: 1))
+  tab.click("Run")
+  wait(2s)
+  tab.hover("Absorb")
+  wait(2500ms)
+  tab.click("Absorb")
+  expect (struck(tab), gems(tab)) == (["787"], "3 gems")
+  expect (tab.texts(css(".machine h2")), balance(tab)) == (["Run 2"], "59")
+}
+
+test "a double click absorbs only once" {
+  // Two absorbers could finish 59 too, so a second click would end the next run.
+  tab = open_game(mint_at("196", absorbers: 2))
+  tab.double_click("Absorb")
+  expect (struck(tab), gems(tab)) == (["787"], "3 gems")
+  expect (tab.texts(css(".machine h2")), balance(tab), steps(tab)) == (["Run 2"], "59", 0)
 }
 
 test "the absorbers say why they're no use" {

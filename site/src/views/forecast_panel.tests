@@ -67,3 +67,14 @@ test "a machine that would leave a palindrome is tagged too" {
   tab = open_game(mint_at("23456653"))
   expect tab.texts(css("li:first-child .chance")) == ["Buy"]
 }
+
+test "the machine waits three seconds after the pointer moves over the forecast" {
+  tab = open_game(mint_at("196"))
+  tab.click("Run")
+  wait(2s)
+  tab.hover(css("li:nth-child(2) .stage"))
+  wait(2500ms)
+  expect balance(tab) == "196"
+  wait(1s)
+  expect balance(tab) == "887"
+}
