@@ -42,16 +42,17 @@ pub fn fast_machines(count: Int, balance: Str) -> Mint {
 }
 
 // Opens the page on a saved game, whose machines are held until their runs end.
-pub fn open_game(mint: Mint) -> BrowserTab {
+pub fn open_game(mint: Mint, has_touch_screen: Bool = false) -> BrowserTab {
   tab = open_blank_tab()
+  if has_touch_screen { tab.add_touch_screen() }
   tab.store(:local, "mint", json.encode(Works.of(mint)))
   tab.visit("/")
   tab
 }
 
 // The same, with every machine running.
-pub fn open_running(mint: Mint) -> BrowserTab {
-  tab = open_game(mint)
+pub fn open_running(mint: Mint, has_touch_screen: Bool = false) -> BrowserTab {
+  tab = open_game(mint, has_touch_screen: has_touch_screen)
   for _ in mint.machines {
     tab.press("h")
     tab.press("n")
