@@ -17,6 +17,7 @@ import ./views/machine_tabs { MachineTabs }
 import ./views/medal_panel { Goal, MedalPanel }
 import ./views/shop_panel { ShopPanel }
 import ./views/sum_board { most_columns }
+import ./views/waiting
 import ./views/workshop_panel { WorkshopPanel }
 import ./wording
 
@@ -31,7 +32,12 @@ claim before game.check_change(newest, changed, _, _) {
 }
 
 view Page() {
-  <div class="page dark" on.keydown={commands.hear(event)}>
+  <div
+    class="page dark"
+    on.keydown={commands.hear(event)}
+    on.pointerup={waiting.lift(event)}
+    on.pointercancel={waiting.lift(event)}
+  >
     <Masthead/>
     <SaveProblems/>
     <Goal/>

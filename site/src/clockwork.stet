@@ -13,7 +13,7 @@ import ./workshop { Upgrade, Workshop }
 const rest_after_bonus = 1500ms
 
 // A machine waits this long for a player who's weighing up a choice.
-const linger_time = 3s
+pub const linger_time = 3s
 
 // No press is put off for this long, unless the device's clock has been set back.
 const longest_wait = 10s
@@ -239,6 +239,20 @@ pub fn Works.linger(edit self, id: Size, now: Moment) {
   }
 }
 
+// Makes a wait longer. Unlike `linger`, it doesn't store the beats that the machine has missed,
+// since it was waiting then too.
+pub fn Works.put_off(edit self, id: Size, until: Moment) {
+  claim if old @drives[id].motor is :running(was) {
+    @drives[id].motor is :running(due) and due >= until and (due == until or due == was)
+  } else {
+    @drives[id].motor == old @drives[id].motor
+  }
+
+  claim @drives[id].stored == old @drives[id].stored and leaves_other_drives(old self, self, id)
+
+  if @drives[id].motor is :running(due) and due < until { @drives[id].motor = :running(until) }
+}
+
 pub fn Works.melt(edit self, id: Size, seed: Seed?, now: Moment) {
   claim succeeds == (old @mint).can_melt(id, seed)
   claim if fails { identical(self, old self) } else { is_melted(old @mint, id, seed, @mint) }
@@ -263,8 +277,12 @@ pub fn Works.upgrade(edit self, upgrade: Upgrade) {
 }
 
 // Whether `run_until` has anything to do.
-pub fn Works.is_due(self, now: Moment) -> Bool {
-  @drives[..@mint.machines.size].any(drive => drive.is_due(now))
+pub fn Works.is_due(self, now: Moment, skipped: Size? = none) -> Bool {
+  for id in 0..@mint.machines.size {
+    if skipped != id and @drives[id].is_due(now) { return true }
+  }
+
+  false
 }
 
 // A machine that waits for the pointer isn't due, but may still have presses to make up.
@@ -276,8 +294,8 @@ fn Drive.is_due(self, now: Moment) -> Bool {
   @motor is :running(due) and not (now < due <= now + longest_wait)
 }
 
-// Makes one slice of the presses that have fallen due.
-pub fn Works.run_until(edit self, now: Moment) -> Tally {
+// Makes one slice of the presses that have fallen due, on every machine but `skipped`.
+pub fn Works.run_until(edit self, now: Moment, skipped: Size? = none) -> Tally {
   // Nothing is bought or melted behind the player's back, and the gems are reported truly.
   claim buys_nothing(old @mint, @mint)
   claim Mint.melt never called
@@ -293,10 +311,10 @@ pub fn Works.run_until(edit self, now: Moment) -> Tally {
     works.drives[id].motor is :running(due) and due <= now
   }
 
-  claim only_due_have_moved(old self, self, @mint.machines.size, now)
+  claim only_due_have_moved(old self, self, @mint.machines.size, now, skipped)
 
   // The page asks again for as long as anything is due, so each slice has to get somewhere.
-  claim (result.presses > 0) == (old self).is_due(now)
+  claim (result.presses > 0) == (old self).is_due(now, skipped: skipped)
 
   var tally = Tally {}
   for id in 0..@mint.machines.size {
@@ -304,10 +322,12 @@ pub fn Works.run_until(edit self, now: Moment) -> Tally {
     invariant tally.gems == @mint.purse() - old @mint.purse() and tally.gems >= 0
 
     // The machines are taken in order, so none from this one on has moved yet.
-    invariant only_due_have_moved(old self, self, id, now)
+    invariant only_due_have_moved(old self, self, id, now, skipped)
     invariant tally.presses >= 0
-      and (tally.presses > 0) == any other in 0..id { (old @drives[other]).is_due(now) }
+      and (tally.presses > 0)
+        == any other in 0..id { skipped != other and (old @drives[other]).is_due(now) }
 
+    if skipped == id { continue }
     spec presses_before = tally.presses
     @gather_backlog(id, now)
     var digits = 0
@@ -315,7 +335,7 @@ pub fn Works.run_until(edit self, now: Moment) -> Tally {
       // As in the outer loop, but this machine may have moved too.
       invariant buys_nothing(old @mint, @mint) and keeps_holds(old self, self)
       invariant tally.gems == @mint.purse() - old @mint.purse() and tally.gems >= 0
-      invariant only_due_have_moved(old self, self, id + 1, now)
+      invariant only_due_have_moved(old self, self, id + 1, now, skipped)
 
       // This machine has been pressed only if it was due, and if it was, it will be.
       invariant if tally.presses > presses_before {
@@ -336,10 +356,16 @@ pub fn Works.run_until(edit self, now: Moment) -> Tally {
   tally
 }
 
-// Any machine or drive that has changed is among the first `count`, and was due.
-spec fn only_due_have_moved(before: Works, after: Works, count: Int, now: Moment) -> Bool {
+// Any machine or drive that has changed is among the first `count`, was due and wasn't skipped.
+spec fn only_due_have_moved(
+  before: Works,
+  after: Works,
+  count: Int,
+  now: Moment,
+  skipped: Size?,
+) -> Bool {
   every id, machine in before.mint.machines {
-    (id < count and before.drives[id].is_due(now))
+    (id < count and skipped != id and before.drives[id].is_due(now))
       or (after.mint.machines.get(id) == machine and after.drives[id] == before.drives[id])
   }
 }

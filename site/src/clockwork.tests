@@ -99,6 +99,16 @@ test "lingering puts off the next press, but loses none that are owed" {
   expect works.run_until(now + 32s).presses == 12
 }
 
+test "a wait that's made longer stores no presses, however late that's done" {
+  now = Clock.now()
+  var works = running(mint_at("196"), now)
+  works.linger(0, now + 24s)
+  expect works.run_until(now + 1m, skipped: 0).presses == 0
+  works.put_off(0, now + 62s)
+  expect not works.is_due(now + 61s)
+  expect works.run_until(now + 62s).presses == 11
+}
+
 test "a move takes the place of one press, and doesn't cancel the others that are owed" {
   now = Clock.now()
   var works = running(mint_at("196"), now)

@@ -1,7 +1,7 @@
 // The game in progress, which is saved in the browser after every move.
 import storage
 import widgets/toasts
-import ./clockwork { Tally, Works }
+import ./clockwork { Tally, Works, linger_time }
 import ./forecast { look_ahead }
 import ./mint { Mint, Move, Refused }
 import ./seeds { Seed }
@@ -11,6 +11,12 @@ import ./workshop { Upgrade }
 // A shorter absence, or one that brings fewer presses, isn't worth a word of welcome.
 const absence_worth_telling = 10s
 const presses_worth_telling = 25
+
+// A machine waits this long after a finger lifts, since its click may come later.
+const wait_after_lift = 2s
+
+// A wait is saved no more often than this while the pointer moves or stays down.
+const renewal_time = 500ms
 
 live store = storage.slot("mint", Works(), shows_notice: false)
 
@@ -31,17 +37,30 @@ pub live range = @mint.workshop.range()
 pub live forecast = look_ahead(@balance, @range)
 pub live stage = @forecast.stages[0]
 
+// Whether a finger or the mouse button is down in a place where the machine waits.
+var is_gripped = false
+
+// The game as it was when that came down, until its click has had time to come.
+var touched: Mint? = none
+
+// The end of the wait that the player's latest touch, move or focus has earned.
+var waits_until = Moment.epoch()
+
 // Changes the newest saved game. The page only offers what's allowed, so a refusal means that
 // another tab got there first.
 fn change(make_change: pure fn(edit Works, Size, Moment) fails Refused) {
-  (id, now, shown) = (@selected, Clock.now(), @mint)
-  @store.change(works => {
+  (id, now, shown) = (@selected, Clock.now(), @touched else @mint)
+  is_answered = @store.change(works => {
     newest = copy works.mint
     make_change(edit works, id, now)
     check_change(newest, works.mint, shown, id)
+    works.mint != newest
   }) catch _ {
     toasts.show("The game has just moved on in another tab, so nothing was done.", kind: :warning)
+    true
   }
+
+  if is_answered { @touched = none }
 }
 
 // A machine can always be held or started, but nothing is spent on terms that weren't shown.
@@ -49,7 +68,7 @@ fn check_change(newest: Mint, changed: Mint, shown: Mint, id: Size) {
   if changed != newest and not newest.offers_same(shown, id) { fail Refused {} }
 }
 
-pub fn select(id: Size) { @chosen = id }
+pub fn select(id: Size) { (@chosen, @touched) = (id, none) }
 
 pub fn play(move: Move) {
   change((works, id, now) => { _ = works.play(id, move, now) })
@@ -59,13 +78,68 @@ pub fn press_ahead(presses: Int) {
   change((works, id, now) => works.press_ahead(id, presses, now))
 }
 
-// The machine waits while the pointer moves over a choice, so that it doesn't change under a click.
-pub action linger() {
+fn presses_before(time: Moment) -> Bool { @drive.motor is :running(due) and due < time }
+
+fn begin_wait() {
+  if @is_running { change((works, id, now) => works.linger(id, now)) }
+}
+
+fn extend_wait(least: Duration) {
+  until = max(@waits_until, Clock.now() + least)
+  if presses_before(until) { change((works, id, _) => works.put_off(id, until)) }
+}
+
+// The machine waits for a player who has come to a control, so that it doesn't change under them.
+pub fn linger() {
+  @waits_until = Clock.now() + linger_time
+  if not @is_gripped { begin_wait() }
+}
+
+// The same for a pointer that moves, which happens too often to save each time.
+pub fn follow_pointer() {
+  @waits_until = Clock.now() + linger_time
+  if @is_running and not @is_gripped { renew_wait() }
+}
+
+action renew_wait() {
   skip if running
 
-  if not @is_running { return }
-  change((works, id, now) => works.linger(id, now))
-  await sleep(500ms)
+  begin_wait()
+  await sleep(renewal_time)
+}
+
+pub fn grip() {
+  forget_touch.stop()
+  if not @is_gripped { @touched = @mint }
+  linger()
+  @is_gripped = true
+}
+
+pub fn let_go() {
+  if not @is_gripped { return }
+  @is_gripped = false
+  extend_wait(wait_after_lift)
+  forget_touch()
+}
+
+action forget_touch() {
+  restart if running
+
+  await sleep(wait_after_lift / 2)
+  @touched = none
+}
+
+// Other tabs can't see the finger, so this keeps the saved time of the next press ahead of them.
+task wait_for_lift {
+  run while @is_gripped and @is_running
+  restart on @selected, @machine.run, @machine.steps
+
+  // A key may have run, pressed or shown this machine since the finger came down.
+  if presses_before(Clock.now() + wait_after_lift) { begin_wait() }
+  loop {
+    await sleep(renewal_time)
+    extend_wait(wait_after_lift)
+  }
 }
 
 pub fn melt(seed: Seed?) { change((works, id, now) => works.melt(id, seed, now)) }
@@ -100,8 +174,9 @@ task keep_time {
     while not Window.is_visible() { await Window.wait_for(["visibilitychange"]) }
     now = Clock.now()
     if tally is none and now - awaited >= absence_worth_telling { tally = Tally {} }
-    if @store.value.is_due(now) {
-      slice = @store.change(works => works.run_until(now))
+    skipped: Size? = if @is_gripped { @selected } else { none }
+    if @store.value.is_due(now, skipped: skipped) {
+      slice = @store.change(works => works.run_until(now, skipped: skipped))
       tally = tally?.plus(slice)
     }
 

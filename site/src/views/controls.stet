@@ -4,6 +4,7 @@ import ../game
 import ../machine { gems_for }
 import ../swapping
 import ../wording
+import ./waiting { WaitingArea, WaitingButton }
 
 pub view Controls() {
   live absorbed = game.mint.absorbed(game.stage)
@@ -22,15 +23,17 @@ pub view Controls() {
         "Run"
       }
     </button>
-    <button
-      class="absorb"
-      disabled={@absorbed is none}
-      on.click={if event.click_count < 2 { game.play(:absorb) }}
-      on.pointermove={game.linger()}
-    >
-      <Icon name={icons.magnet}/>
-      "Absorb"
-    </button>
+    <WaitingArea>
+      <WaitingButton
+        class="absorb"
+        disabled={@absorbed is none}
+        on.click={if event.click_count < 2 { game.play(:absorb) }}
+        on.pointermove={game.follow_pointer()}
+      >
+        <Icon name={icons.magnet}/>
+        "Absorb"
+      </WaitingButton>
+    </WaitingArea>
     if game.mint.workshop.has_foreman() {
       <label class="foreman">
         <input

@@ -4,6 +4,7 @@ import ../game
 import ../machine { gems_for }
 import ../shop { Ware, can_leave_palindrome }
 import ../wording
+import ./waiting { WaitingArea, WaitingButton }
 
 // A longer balance shows half this many digits from each end.
 const most_digits = 22
@@ -15,34 +16,36 @@ pub view ForecastPanel() {
   live stages = game.forecast.stages
   live scale = max(@stages.map(stage => stage.carry_count()).max() else 0, game.mint.absorbers) + 1
 
-  <section class="panel forecast" aria-label="Forecast" on.pointermove={game.linger()}>
-    <header>
-      <h2>"Forecast"</h2>
-      <p class="verdict" class.found={game.forecast.verdict is :palindrome_in(_)}>
-        "{wording.verdict(game.forecast.verdict)}."
+  <WaitingArea>
+    <section class="panel forecast" aria-label="Forecast" on.pointermove={game.follow_pointer()}>
+      <header>
+        <h2>"Forecast"</h2>
+        <p class="verdict" class.found={game.forecast.verdict is :palindrome_in(_)}>
+          "{wording.verdict(game.forecast.verdict)}."
+        </p>
+      </header>
+      <ol style.--rows={game.range + 1}>
+        for presses, stage in @stages key presses {
+          <li><Row presses={presses} stage={stage} scale={@scale}/></li>
+        }
+      </ol>
+      <p class="key">
+        "Choose a row to press that far and hold. Copper digits will carry, and a gold tag is a way to make a palindrome."
+        if game.mint.absorbers > 0 { " The jade mark is as much as you can absorb." }
       </p>
-    </header>
-    <ol style.--rows={game.range + 1}>
-      for presses, stage in @stages key presses {
-        <li><Row presses={presses} stage={stage} scale={@scale}/></li>
+      if game.machine.steps >= stubborn_steps and game.forecast.verdict is :none_within(_) {
+        <p class="key stubborn">
+          "This one has been stubborn so far. Spend its coins in the shop, let it swell, or melt it down."
+        </p>
       }
-    </ol>
-    <p class="key">
-      "Choose a row to press that far and hold. Copper digits will carry, and a gold tag is a way to make a palindrome."
-      if game.mint.absorbers > 0 { " The jade mark is as much as you can absorb." }
-    </p>
-    if game.machine.steps >= stubborn_steps and game.forecast.verdict is :none_within(_) {
-      <p class="key stubborn">
-        "This one has been stubborn so far. Spend its coins in the shop, let it swell, or melt it down."
-      </p>
-    }
-  </section>
+    </section>
+  </WaitingArea>
 }
 
 view Row(presses: Int, stage: Stage, scale: Int) {
   live is_palindrome = stage.balance.is_palindrome()
 
-  <button
+  <WaitingButton
     class="plain stage"
     class.palindrome={@is_palindrome}
     disabled={presses == 0}
@@ -61,7 +64,7 @@ view Row(presses: Int, stage: Stage, scale: Int) {
       <span class="count">{wording.carries(stage.carry_count())}</span>
       <Chances stage={stage}/>
     }
-  </button>
+  </WaitingButton>
 }
 
 view Digits(stage: Stage) {

@@ -48,7 +48,8 @@ pub view Help(on.close) {
       "The "
       <strong>"forecast"</strong>
       " only knows about the presses in its range. If it finds no palindrome, one may still come. "
-      "A machine waits while your pointer moves over the shop or the forecast, and Hold stops it for as long as you like."
+      "A machine waits for three seconds when you point at, touch or tab to the shop, the forecast or Absorb, and for as long as you hold a finger or the mouse button down there. "
+      "Hold stops it for as long as you like."
     </p>
     <shortcuts.Sheet commands={commands.all}/>
     <footer>

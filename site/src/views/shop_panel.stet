@@ -6,6 +6,7 @@ import ../machine { gems_for }
 import ../number { Number }
 import ../shop { Deal, Terms, Ware, deal_for }
 import ../wording
+import ./waiting { WaitingArea, WaitingButton }
 
 table describe(ware: Ware) -> Str {
   :absorber => "Swallows one carry. Swallow them all, and the sum is a palindrome."
@@ -14,15 +15,17 @@ table describe(ware: Ware) -> Str {
 }
 
 pub view ShopPanel() {
-  <section class="panel shop" aria-label="Shop" on.pointermove={game.linger()}>
-    <header>
-      <h2>"Shop"</h2>
-      <p>"Paid in coins, out of this balance"</p>
-    </header>
-    <ul>
-      for ware in Ware.all { <Shelf ware={ware}/> }
-    </ul>
-  </section>
+  <WaitingArea>
+    <section class="panel shop" aria-label="Shop" on.pointermove={game.follow_pointer()}>
+      <header>
+        <h2>"Shop"</h2>
+        <p>"Paid in coins, out of this balance"</p>
+      </header>
+      <ul>
+        for ware in Ware.all { <Shelf ware={ware}/> }
+      </ul>
+    </section>
+  </WaitingArea>
 }
 
 view Shelf(ware: Ware) {
@@ -86,7 +89,7 @@ view Offer(ware: Ware, terms: Terms, deal: Deal, label: Str) {
   live pays = deal.left.is_palindrome()
 
   // The second half of a double click would buy at a price that nobody has read.
-  <button
+  <WaitingButton
     class="plain offer {terms.name}"
     class.pays={@pays}
     on.click={if event.click_count < 2 { game.play(:buy(ware, terms)) }}
@@ -103,5 +106,5 @@ view Offer(ware: Ware, terms: Terms, deal: Deal, label: Str) {
         {wording.verdict(look_ahead(deal.left, game.range).verdict)}
       }
     </span>
-  </button>
+  </WaitingButton>
 }

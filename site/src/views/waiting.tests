@@ -79,10 +79,11 @@ fn approach(tab: BrowserTab, way: Approach, target: Str) {
     :touch | :slide => {
       tab.finger_down(target, 10.0, 10.0)
       if way == :slide {
+        // A longer slide would scroll the page, which cancels the touch.
         wait(2s)
-        tab.finger_move(target, 40.0, 10.0)
+        tab.finger_move(target, 14.0, 10.0)
         wait(300ms)
-        tab.finger_move(target, 70.0, 10.0)
+        tab.finger_move(target, 18.0, 10.0)
       }
 
       tab.cancel_touch()
@@ -106,6 +107,15 @@ test "each move of the focus starts the wait again, however soon it follows the 
     tab.focus(place.control())
   }
 
+  expect_wait(tab, 3s)
+}
+
+test "focus that the player takes away and brings back makes the machine wait again" {
+  tab = open_fast()
+  tab.focus(each("Absorb", pay()))
+  tab.press("shift+tab")
+  wait(2s)
+  tab.press("tab")
   expect_wait(tab, 3s)
 }
 
@@ -138,7 +148,7 @@ fn grip(tab: BrowserTab, way: Grip, target: Str) {
   }
 }
 
-fn lift(tab: BrowserTab, way: Grip) {
+fn let_go(tab: BrowserTab, way: Grip) {
   if way == :finger { tab.finger_up() } else { tab.pointer_up() }
 }
 
@@ -147,9 +157,9 @@ test "a control does what it showed, however long it's held down, and whoever ke
   (tab, way, place) = (open_fast(), each(Grip.all), each(Place.all))
   if each(false, true) { _ = open_tab("/") }
   grip(tab, way, place.control())
-  wait(12s)
+  wait(6s)
   expect balance(tab) == "196"
-  lift(tab, way)
+  let_go(tab, way)
   expect (balance(tab), gems(tab)) == match place {
     :shop => ("163", "0 gems")
     :forecast => ("887", "0 gems")
@@ -168,18 +178,29 @@ test "a control that's held down isn't used on a balance that another tab has mo
   grip(tab, way, target)
   if is_heard { tab.store(:local, "mint", moved_on) }
   wait(1s)
-  lift(tab, way)
+  let_go(tab, way)
   expect (balance(tab), tab.count(css(".toast"), showing: "nothing was done")) == ("887", 1)
 }
 
-type Release = lifted | canceled | dragged_away | hidden
+test "a mouse button that's let go off its control does nothing, but a tremble still clicks" {
+  set_time_limit(2m)
+  (tab, target) = (open_fast(), each(Place.all).control())
+  is_let_go_on_it = each(false, true)
+  tab.point_at(target, 10.0, 10.0)
+  tab.pointer_down()
+  tab.point_at(if is_let_go_on_it { target } else { css("h1") }, 25.0, 12.0)
+  tab.pointer_up()
+  expect (balance(tab) != "196") == is_let_go_on_it
+}
+
+type Ending = lifted | canceled | dragged_away | hidden
 
 test "however a long press ends, the machine goes on, with no presses stored" {
   set_time_limit(2m)
-  (tab, release) = (open_fast(), each(Release.all))
-  grip(tab, if release is :lifted | :canceled { :finger } else { :mouse }, css(".shop h2"))
+  (tab, ending) = (open_fast(), each(Ending.all))
+  grip(tab, if ending is :lifted | :canceled { :finger } else { :mouse }, css(".shop h2"))
   wait(10s)
-  match release {
+  match ending {
     :lifted => tab.finger_up()
     :canceled => tab.cancel_touch()
     :dragged_away => {
@@ -193,7 +214,42 @@ test "however a long press ends, the machine goes on, with no presses stored" {
   }
 
   expect steps(tab) == 0
-  expect_wait(tab, if release == :dragged_away { 3s } else { 2s })
+  expect_wait(tab, 2s)
+}
+
+test "the mouse button is let go, even if what it was on can't hear that" {
+  set_time_limit(2m)
+  tab = open_running(mint_at("13783", absorbers: 1, levels: [(:flywheel, 6)]))
+  cause = each("disabled", "removed", "dialog", "menu")
+  match cause {
+    "disabled" => {
+      (button, row) = (tab.bounding_box("Absorb"), tab.bounding_box(css(".controls")))
+      tab.point_at(css(".controls"), button.x - row.x + 10.0, button.y - row.y + 10.0)
+      tab.pointer_down()
+    }
+    "removed" => {
+      tab.focus(Place.shop.control())
+      grip(tab, :mouse, Place.shop.control())
+      tab.press("enter")
+    }
+    "dialog" => {
+      grip(tab, :mouse, Place.shop.control())
+      tab.press("?")
+    }
+    else => {
+      grip(tab, :mouse, css(".shop h2"))
+      tab.fire_event(css(".shop h2"), "contextmenu")
+      expect_wait(tab, 3s)
+      return
+    }
+  }
+
+  if cause != "dialog" { tab.point_at(css("html"), 1.0, 1.0) }
+  before = steps(tab)
+  wait(5s)
+  expect steps(tab) == before
+  tab.pointer_up()
+  expect_wait(tab, 2s)
 }
 
 test "the machine waits for the last of two fingers" {
