@@ -1,6 +1,6 @@
 // Picking a digit, or the question about melting, only stops a machine until the choice is over.
 import test_tabs { BrowserTab, css, open_tab, wait }
-import ./helpers { balance, mint_at, open_game, open_running, steps }
+import ./helpers { balance, gems, mint_at, open_game, open_running, steps }
 
 with test_tabs
 
@@ -45,4 +45,114 @@ test "a machine makes up its presses if the page closes during a choice" {
   tab = open_tab("/")
   expect tab.count(css("dialog")) == 0 and is_running(tab) and swap_note(tab) == one_swap_left
   expect (balance(tab), steps(tab), tab.texts(css(".machine h2"))) == ("18211171", 10, ["Run 1"])
+}
+
+const beat = 2400ms
+
+type Beats = Size where 1 <= it <= 3
+
+type Step =
+  | pick
+  | escape
+  | switch_machines
+  | hold_or_run
+  | press
+  | row
+  | keep_after(Beats)
+  | close_at_question(Beats)
+  | reload
+  | wait(Beats)
+
+// A page, and what its player expects of it.
+data Player {
+  tab: BrowserTab,
+  steps: Int,
+  wants_it_running: Bool = false,
+  has_pick: Bool = false,
+  // How many beats a choice has stopped the machine for, if one has.
+  missed: Int? = none,
+  is_mid_beat: Bool = false,
+}
+
+fn Player.sees_it_run(self) -> Bool { @wants_it_running and @missed is none }
+
+fn Player.begin_choice(edit self) {
+  if @sees_it_run() { (@missed, @is_mid_beat) = (0, false) }
+}
+
+fn Player.end_choice(edit self) {
+  if @missed is not none { (@missed, @is_mid_beat) = (none, false) }
+}
+
+fn Player.drop_pick(edit self) {
+  @has_pick = false
+  @end_choice()
+}
+
+// It stops halfway through a beat, so that it never looks just as a press falls due.
+fn Player.wait(edit self, beats: Beats) {
+  wait(beat * beats + (if @is_mid_beat { 0s } else { beat / 2 }))
+  @is_mid_beat = true
+  @missed = @missed.map(count => count + beats)
+  if @sees_it_run() { (@steps, @has_pick) = (@steps + beats, false) }
+}
+
+fn Player.reload(edit self) {
+  @tab.reload()
+  (@steps, @missed, @has_pick) = (@steps + (@missed else 0), none, false)
+}
+
+fn Player.take_step(edit self, step: Step) {
+  match step {
+    :pick => {
+      @tab.click(css(".column:nth-child(3) .tile"))
+      @has_pick = not @has_pick
+      if @has_pick { @begin_choice() } else { @end_choice() }
+    }
+    :escape | :switch_machines => {
+      for key in (if step == :escape { "escape" } else { "n n" }).words() { @tab.press(key) }
+      @drop_pick()
+    }
+    :hold_or_run => {
+      @tab.click(css(".motor"))
+      (@wants_it_running, @missed, @is_mid_beat) = (not @sees_it_run(), none, false)
+    }
+    :press | :row => {
+      @tab.click(if step == :press { "Press" } else { css("li:nth-child(2) .stage") })
+      (@steps, @is_mid_beat) = (@steps + 1, false)
+      @drop_pick()
+      if step == :row { @wants_it_running = false }
+    }
+    :keep_after(beats) | :close_at_question(beats) => {
+      was_running = @sees_it_run()
+      @tab.click("Melt down")
+      @begin_choice()
+      @wait(beats)
+      if step is :close_at_question(_) { return @reload() }
+      @tab.click("Keep it")
+      if was_running { @end_choice() }
+    }
+    :reload => @reload()
+    :wait(beats) => @wait(beats)
+  }
+}
+
+test "whatever choices are begun and given up, a machine runs just when its player wants it to" (
+  starts_running: Bool,
+  script: List<Step>,
+) {
+  set_time_limit(2m)
+
+  // This leaves 196 on the first machine and 1997 on the second, so neither ever pays.
+  var mint = mint_at("23455628", swappers: 1)
+  _ = mint.play(0, :buy(:machine, :price))
+  var player = Player { tab: open_game(mint), steps: 1 }
+  if starts_running { player.take_step(:hold_or_run) }
+  for step in script + [:escape, :wait(1)] {
+    player.take_step(step)
+    tab = player.tab
+    expect (is_running(tab), steps(tab), gems(tab))
+      == (player.sees_it_run(), player.steps, "0 gems")
+    expect (swap_note(tab) == one_swap_left) == not player.has_pick
+  }
 }
