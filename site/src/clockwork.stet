@@ -29,6 +29,10 @@ pub type Motor = running(due: Moment) | held_for_run | held
 // follow its next press.
 pub data Drive { motor: Motor = :held_for_run, uses_foreman: Bool = true, stored: Count = 0 }
 
+// A running machine that one tab doesn't press while its player makes a choice. This is never
+// saved, so the machine is still running for any other tab, and for the next page to open.
+pub data Pause { id: Size, due: Moment }
+
 // There's a drive for every machine that could be bought. Other files can't write these fields, so
 // the page can only change a game through the methods below.
 pub type Works {
@@ -51,6 +55,10 @@ pub type Works {
   }
   // A machine that the player has held stays held until they start it.
   claim every method except [start] { keeps_holds(old self, self) }
+  // Waiting for the player, or for a choice, neither starts a machine nor stops one.
+  claim every method except [start, hold, hold_for_run, play, press_ahead, run_until, melt] {
+    keeps_motors(old self, self)
+  }
   // Only the player's switch turns a foreman on or off.
   claim every method except [set_foreman] { keeps_foremen(old self, self) }
 
@@ -71,6 +79,15 @@ spec fn is_record_true(works: Works) -> Bool {
 spec fn keeps_holds(before: Works, after: Works) -> Bool {
   every id in 0..before.mint.machines.size {
     if before.drives[id].motor == :held { after.drives[id].motor == :held }
+  }
+}
+
+spec fn keeps_motors(before: Works, after: Works) -> Bool {
+  every id in 0..max_machines {
+    match before.drives[id].motor {
+      :running(_) => after.drives[id].motor is :running(_)
+      else => after.drives[id].motor == before.drives[id].motor
+    }
   }
 }
 
@@ -253,6 +270,39 @@ pub fn Works.put_off(edit self, id: Size, until: Moment) {
   if @drives[id].motor is :running(due) and due < until { @drives[id].motor = :running(until) }
 }
 
+// Counts a running machine's beats from now, and stores any presses that it's owed.
+pub fn Works.pause(edit self, id: Size, now: Moment) {
+  claim if @drives[id].motor is :running(due) { due == now + @mint.workshop.beat() }
+  claim @drives[id].stored >= min(old @drives[id].stored, @mint.workshop.stored_presses())
+  claim leaves_other_drives(old self, self, id)
+
+  if @drives[id].motor is :running(_) { @start(id, now) }
+}
+
+// A pause lapses once anything, in any tab, has pressed its machine or set its motor.
+pub fn Works.is_paused(self, pause: Pause) -> Bool {
+  @drives[pause.id].motor == :running(pause.due)
+}
+
+// The machine presses a beat from now, or at `earliest` if that's later. It doesn't make up the
+// beats that the choice took.
+pub fn Works.resume(edit self, pause: Pause, now: Moment, earliest: Moment) {
+  claim if (old self).is_paused(pause) {
+    @drives[pause.id] == Drive {
+      ..old @drives[pause.id],
+      motor: :running(max(now + @mint.workshop.beat(), earliest)),
+    }
+  } else {
+    identical(self, old self)
+  }
+
+  claim leaves_other_drives(old self, self, pause.id)
+
+  if @is_paused(pause) {
+    @drives[pause.id].motor = :running(max(now + @mint.workshop.beat(), earliest))
+  }
+}
+
 pub fn Works.melt(edit self, id: Size, seed: Seed?, now: Moment) {
   claim succeeds == (old @mint).can_melt(id, seed)
   claim if fails { identical(self, old self) } else { is_melted(old @mint, id, seed, @mint) }
@@ -286,8 +336,12 @@ pub fn Works.is_due(self, now: Moment, skipped: Size? = none) -> Bool {
 }
 
 // A machine that waits for the pointer isn't due, but may still have presses to make up.
-pub fn Works.is_catching_up(self, now: Moment) -> Bool {
-  @is_due(now) or @drives.any(drive => drive.motor is :running(_) and drive.stored > 0)
+pub fn Works.is_catching_up(self, now: Moment, skipped: Size?) -> Bool {
+  for id, drive in @drives {
+    if skipped != id and drive.motor is :running(_) and drive.stored > 0 { return true }
+  }
+
+  @is_due(now, skipped: skipped)
 }
 
 fn Drive.is_due(self, now: Moment) -> Bool {

@@ -1,7 +1,7 @@
 // The game in progress, which is saved in the browser after every move.
 import storage
 import widgets/toasts
-import ./clockwork { Tally, Works, linger_time }
+import ./clockwork { Pause, Tally, Works, linger_time }
 import ./forecast { look_ahead }
 import ./mint { Mint, Move, Refused }
 import ./seeds { Seed }
@@ -24,18 +24,29 @@ pub live has_save_failed = @store.has_failed
 pub live is_save_unreadable = @store.is_unreadable
 pub live mint = @store.value.mint
 pub live records = @store.value.records
-pub live drives = @store.value.drives
+live drives = @store.value.drives
 
 // The machine on show, and what lies ahead of it.
 var chosen: Size = 0
 pub live selected: Size = if @chosen < @mint.machines.size { @chosen } else { 0 }
 pub live machine = @mint.machines[@selected]
 pub live drive = @drives[@selected]
-pub live is_running = @drive.motor is :running(_)
+pub live is_running = runs(@selected)
 pub live balance = @machine.balance
 pub live range = @mint.workshop.range()
 pub live forecast = look_ahead(@balance, @range)
 pub live stage = @forecast.stages[0]
+
+// The machine that has stopped for a picked digit, or for the question about melting.
+var pause: Pause? = none
+
+live paused: Size? = if @pause is some(pause) and @store.value.is_paused(pause) {
+  pause.id
+} else {
+  none
+}
+
+pub fn runs(id: Size) -> Bool { @drives[id].motor is :running(_) and @paused != id }
 
 // Whether a finger or the mouse button is down in a place where the machine waits.
 var is_gripped = false
@@ -68,24 +79,45 @@ fn check_change(newest: Mint, changed: Mint, shown: Mint, id: Size) {
   if changed != newest and not newest.offers_same(shown, id) { fail Refused {} }
 }
 
+// A change that sets the machine's motor. It ends a pause first, or the beats that the choice took
+// would count as owed.
+fn steer(make_change: pure fn(edit Works, Size, Moment) fails Refused) {
+  ending = @pause
+  change((works, id, now) => {
+    if ending is some(pause) { works.resume(pause, now, now) }
+    make_change(edit works, id, now)
+  })
+}
+
 pub fn select(id: Size) { (@chosen, @touched) = (id, none) }
 
 pub fn play(move: Move) {
-  change((works, id, now) => { _ = works.play(id, move, now) })
+  steer((works, id, now) => { _ = works.play(id, move, now) })
+}
+
+// A swap holds the machine for the run, unless the player has chosen Run since the pick.
+pub fn swap(first: Size, second: Size) {
+  holds = @pause is not none
+  steer((works, id, now) => {
+    if holds { works.hold_for_run(id, now) }
+    _ = works.play(id, :swap(first, second), now)
+  })
 }
 
 pub fn press_ahead(presses: Int) {
-  change((works, id, now) => works.press_ahead(id, presses, now))
+  steer((works, id, now) => works.press_ahead(id, presses, now))
 }
 
-fn presses_before(time: Moment) -> Bool { @drive.motor is :running(due) and due < time }
+fn presses_before(time: Moment) -> Bool {
+  @is_running and @drive.motor is :running(due) and due < time
+}
 
 fn begin_wait() {
   if @is_running { change((works, id, now) => works.linger(id, now)) }
 }
 
-fn extend_wait(least: Duration) {
-  until = max(@waits_until, Clock.now() + least)
+fn extend_wait() {
+  until = max(@waits_until, Clock.now() + wait_after_lift)
   if presses_before(until) { change((works, id, _) => works.put_off(id, until)) }
 }
 
@@ -118,7 +150,7 @@ pub fn grip() {
 pub fn let_go() {
   if not @is_gripped { return }
   @is_gripped = false
-  extend_wait(wait_after_lift)
+  extend_wait()
   forget_touch()
 }
 
@@ -138,21 +170,39 @@ task wait_for_lift {
   if presses_before(Clock.now() + wait_after_lift) { begin_wait() }
   loop {
     await sleep(renewal_time)
-    extend_wait(wait_after_lift)
+    extend_wait()
   }
 }
 
-pub fn melt(seed: Seed?) { change((works, id, now) => works.melt(id, seed, now)) }
+pub fn melt(seed: Seed?) { steer((works, id, now) => works.melt(id, seed, now)) }
 
 pub fn upgrade(upgrade: Upgrade) { change((works, _, _) => works.upgrade(upgrade)) }
 
 pub fn set_foreman(is_on: Bool) { change((works, id, _) => works.set_foreman(id, is_on)) }
 
-pub fn hold_for_run() { change((works, id, now) => works.hold_for_run(id, now)) }
+// Stops the machine on show until `end_choice`. Returns false if it had stopped already.
+pub fn begin_choice() -> Bool {
+  if @paused is not none { return false }
+  change((works, id, now) => works.pause(id, now))
+  @pause = if @drive.motor is :running(due) { Pause { id: @selected, due } } else { none }
+  @waits_until = Moment.epoch()
+  @pause is not none
+}
+
+pub fn end_choice() {
+  ending = @pause else return
+
+  // The player may have come to an offer during the choice.
+  until = @waits_until
+  if @paused is not none { change((works, _, now) => works.resume(ending, now, until)) }
+
+  @pause = none
+}
 
 pub fn toggle_motor() {
   was_running = @is_running
-  change((works, id, now) => if was_running { works.hold(id, now) } else { works.start(id, now) })
+  steer((works, id, now) => if was_running { works.hold(id, now) } else { works.start(id, now) })
+  @pause = none
 }
 
 pub fn erase() { @store.set(Works()) }
@@ -174,13 +224,13 @@ task keep_time {
     while not Window.is_visible() { await Window.wait_for(["visibilitychange"]) }
     now = Clock.now()
     if tally is none and now - awaited >= absence_worth_telling { tally = Tally {} }
-    skipped: Size? = if @is_gripped { @selected } else { none }
+    skipped: Size? = if @is_gripped { @selected } else { @paused }
     if @store.value.is_due(now, skipped: skipped) {
       slice = @store.change(works => works.run_until(now, skipped: skipped))
       tally = tally?.plus(slice)
     }
 
-    if tally is some(total) and not @store.value.is_catching_up(now) {
+    if tally is some(total) and not @store.value.is_catching_up(now, @paused) {
       if total.presses >= presses_worth_telling { welcome_back(total) }
       tally = none
     }

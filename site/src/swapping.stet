@@ -25,14 +25,17 @@ pub fn hint_for(place: Size) -> Hint? {
 pub fn choose(place: Size) {
   match @picked {
     none => {
-      game.hold_for_run()
+      _ = game.begin_choice()
       @picked = place
     }
     some(first) => {
-      if first != place { game.play(:swap(first, place)) }
+      if first != place { game.swap(first, place) }
       cancel()
     }
   }
 }
 
-pub fn cancel() { @picked = none }
+pub fn cancel() {
+  if @picked is not none { game.end_choice() }
+  @picked = none
+}

@@ -51,6 +51,10 @@ pub view Help(on.close) {
       "A machine waits for three seconds when you point at, touch or tab to the shop, the forecast or Absorb, and for as long as you hold a finger or the mouse button down there. "
       "Hold stops it for as long as you like."
     </p>
+    <p>
+      "A machine also stops while you pick a digit, or while you're asked about melting, and goes on as it was if you change your mind or close the page. "
+      "A finished swap or a forecast row holds it for the rest of the run."
+    </p>
     <shortcuts.Sheet commands={commands.all}/>
     <footer>
       <button class="ghost danger" on.click={ask_to_erase()}>"Erase the game"</button>

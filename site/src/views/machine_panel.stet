@@ -23,7 +23,9 @@ pub view MachinePanel() {
       <SumBoard/>
     </div>
     <div class="beat">
-      if game.drive.motor is :running(due) { <Countdown key={due.ms()} due={due}/> }
+      if game.is_running and game.drive.motor is :running(due) {
+        <Countdown key={due.ms()} due={due}/>
+      }
     </div>
     <Controls/>
   </section>

@@ -36,7 +36,7 @@ view Summary(id: Size) {
     <span class="state" class.paid={bonus is not none}>
       if bonus is some(paid) {
         "+{wording.gems(paid.gems())}"
-      } else if game.drives[id].motor is :running(_) {
+      } else if game.runs(id) {
         {wording.digits(machine.balance.length())}
       } else {
         "Held"

@@ -9,30 +9,28 @@ pub view MeltButton() {
   var is_asking = false
   var was_running = false
 
-  // The question is about one run, so it goes if another tab ends that.
+  // The question is about one balance, so it goes if another tab moves that on.
   task drop_question {
-    restart on game.machine.id, game.machine.run
+    restart on game.machine.id, game.machine.run, game.machine.steps
 
-    @is_asking = false
+    close()
   }
 
-  fn ask() {
-    (@is_asking, @was_running) = (true, game.is_running)
-    game.hold_for_run()
-  }
+  fn ask() { (@is_asking, @was_running) = (true, game.begin_choice()) }
 
-  fn keep() {
-    @is_asking = false
-    if @was_running and not game.is_running { game.toggle_motor() }
+  // If a picked digit had stopped the machine, it still does.
+  fn close() {
+    if @was_running { game.end_choice() }
+    (@is_asking, @was_running) = (false, false)
   }
 
   <button class="ghost small" on.click={ask()}><Icon name={icons.flame}/>"Melt down"</button>
   if @is_asking {
-    <MeltDialog on.keep={keep()} on.melt={@is_asking = false}/>
+    <MeltDialog on.close={close()}/>
   }
 }
 
-view MeltDialog(on.keep, on.melt) {
+view MeltDialog(on.close) {
   var typed = ""
   var problem: SeedProblem? = none
   live longest = game.mint.workshop.longest_seed()
@@ -44,10 +42,10 @@ view MeltDialog(on.keep, on.melt) {
     }
 
     game.melt(seed)
-    on.melt()
+    on.close()
   }
 
-  <dialog.Dialog aria-label="Melt down this run?" on.close={on.keep()}>
+  <dialog.Dialog aria-label="Melt down this run?" on.close={on.close()}>
     <form on.submit={melt()}>
       <h2>"Melt down this run?"</h2>
       <p>
@@ -72,7 +70,7 @@ view MeltDialog(on.keep, on.melt) {
         <Famous longest={@longest} on.pick={(@typed, @problem) = (value, none)}/>
       }
       <footer>
-        <button type="button" on.click={on.keep()}>"Keep it"</button>
+        <button type="button" on.click={on.close()}>"Keep it"</button>
         <button class="danger">"Melt it"</button>
       </footer>
     </form>
