@@ -61,7 +61,7 @@ var waits_until = Moment.epoch()
 // another tab got there first.
 fn change(make_change: pure fn(edit Works, Size, Moment) fails Refused) {
   (id, now, shown) = (@selected, Clock.now(), @touched else @mint)
-  is_answered = @store.change(works => {
+  is_settled = @store.change(works => {
     newest = copy works.mint
     make_change(edit works, id, now)
     check_change(newest, works.mint, shown, id)
@@ -71,7 +71,8 @@ fn change(make_change: pure fn(edit Works, Size, Moment) fails Refused) {
     true
   }
 
-  if is_answered { @touched = none }
+  // A touch's terms are for one move, whether that's made or refused.
+  if is_settled { @touched = none }
 }
 
 // A machine can always be held or started, but nothing is spent on terms that weren't shown.
@@ -163,8 +164,8 @@ action forget_touch() {
 
 // Other tabs can't see the finger, so this keeps the saved time of the next press ahead of them.
 task wait_for_lift {
-  run while @is_gripped and @is_running
-  restart on @selected, @machine.run, @machine.steps
+  run while @is_gripped
+  restart on @selected, @is_running, @machine.run, @machine.steps
 
   // A key may have run, pressed or shown this machine since the finger came down.
   if presses_before(Clock.now() + wait_after_lift) { begin_wait() }
@@ -192,10 +193,9 @@ pub fn begin_choice() -> Bool {
 pub fn end_choice() {
   ending = @pause else return
 
-  // The player may have come to an offer during the choice.
+  // The player may have come to an offer since the choice began.
   until = @waits_until
   if @paused is not none { change((works, _, now) => works.resume(ending, now, until)) }
-
   @pause = none
 }
 
