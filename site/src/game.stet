@@ -199,6 +199,18 @@ pub fn end_choice() {
   @pause = none
 }
 
+// How often the page has been hidden. A pick or a question goes whenever this changes.
+pub var times_hidden = 0
+
+// The pause is just forgotten, as it is when the page closes, so the machine makes up its presses
+// since the choice began.
+task end_choice_on_hiding {
+  loop {
+    await Window.wait_for(["visibilitychange"])
+    if not Window.is_visible() { (@pause, @times_hidden) = (none, @times_hidden + 1) }
+  }
+}
+
 pub fn toggle_motor() {
   was_running = @is_running
   steer((works, id, now) => if was_running { works.hold(id, now) } else { works.start(id, now) })

@@ -10,7 +10,7 @@ pub live swaps_left = game.mint.swaps_left(game.selected)
 
 // A pick belongs to one step of one run, so it lapses as soon as anything else moves the balance.
 task drop_pick {
-  restart on game.machine.id, game.machine.run, game.machine.steps
+  restart on game.machine.id, game.machine.run, game.machine.steps, game.times_hidden
 
   cancel()
 }

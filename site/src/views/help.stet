@@ -52,7 +52,7 @@ pub view Help(on.close) {
       "Hold stops it for as long as you like."
     </p>
     <p>
-      "A machine also stops while you pick a digit, or while you're asked about melting, and goes on as it was if you change your mind or close the page. "
+      "A machine also stops while you pick a digit, or while you're asked about melting, and goes on as it was if you change your mind, or hide or close the page. "
       "A finished swap or a forecast row holds it for the rest of the run."
     </p>
     <shortcuts.Sheet commands={commands.all}/>

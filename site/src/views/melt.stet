@@ -11,7 +11,7 @@ pub view MeltButton() {
 
   // The question is about one balance, so it goes if another tab moves that on.
   task drop_question {
-    restart on game.machine.id, game.machine.run, game.machine.steps
+    restart on game.machine.id, game.machine.run, game.machine.steps, game.times_hidden
 
     close()
   }
