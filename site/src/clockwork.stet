@@ -3,7 +3,8 @@ import json { Json }
 import ./forecast { look_ahead }
 import ./machine { Bonus, Count }
 import ./medals { Records }
-import ./mint { Mint, Move, buys_nothing, is_melted, keeps_purchases }
+import ./mint { Mint, Move, buys_nothing, is_melted, is_ordered, keeps_orders, keeps_purchases }
+import ./orders { Orders }
 import ./seeds { Seed }
 import ./shop { max_machines }
 import ./workshop { Upgrade, Workshop }
@@ -41,7 +42,7 @@ pub type Works {
   pub readonly records: Records = Records {},
 } where drives.size == max_machines
   // Starting, holding and the like leave the coins, the gems and the medals alone.
-  claim every method except [play, press_ahead, run_until, melt, upgrade] {
+  claim every method except [play, press_ahead, run_until, melt, upgrade, set_orders] {
     identical(@mint, old @mint) and identical(@records, old @records)
   }
   // Nothing takes back a purchase or a gem, or brings back a run so that it could pay again.
@@ -61,6 +62,8 @@ pub type Works {
   }
   // Only the player's switch turns a foreman on or off.
   claim every method except [set_foreman] { keeps_foremen(old self, self) }
+  // Only the player changes a machine's orders.
+  claim every method except [set_orders] { keeps_orders(old @mint, @mint) }
 
 pub Works is Json
 
@@ -312,6 +315,15 @@ pub fn Works.melt(edit self, id: Size, seed: Seed?, now: Moment) {
   @mint.melt(id, seed)
   @records.note(none, @mint.longest_balance())
   if @drives[id].motor != :held { @start(id, now) }
+}
+
+// The machine goes on running, or stays held, just as it was.
+pub fn Works.set_orders(edit self, id: Size, orders: Orders) {
+  claim succeeds == (old @mint).can_order(id, orders)
+  claim if fails { identical(self, old self) } else { is_ordered(old @mint, id, orders, @mint) }
+  claim @drives == old @drives and identical(@records, old @records)
+
+  @mint.set_orders(id, orders)
 }
 
 pub fn Works.upgrade(edit self, upgrade: Upgrade) {

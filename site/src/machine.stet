@@ -1,6 +1,7 @@
 // One machine, and the run that it's on. This is the only place where gems are made.
 import json { Json }
 import ./number { Number }
+import ./orders { Orders }
 import ./seeds { Seed, seed_for }
 
 pub type Count = Int where it >= 0
@@ -31,18 +32,21 @@ pub type Machine {
   pub readonly swaps_used: Count = 0,
   pub readonly gems_earned: Count = 0,
   pub readonly last_bonus: Bonus? = none,
+  pub readonly orders: Orders = Orders {},
 }
   // A palindrome is never left standing, unpaid or ready to be paid again.
   claim not @balance.is_palindrome()
   claim every method { pays_once(old self, self) }
   // Nothing takes back a step or a swap, or moves the balance without counting a step.
-  claim every method {
+  claim every method except [set_orders] {
     if @run == old @run and self != old self {
       @steps > old @steps and @swaps_used >= old @swaps_used and @seed == old @seed
     }
   }
   // However a run ends, the next inherits nothing from it.
   claim every method { @run == old @run or @is_at_start() }
+  // Orders stand until they're replaced.
+  claim every method except [set_orders] { @orders == old @orders }
 
 pub Machine is Json
 
@@ -62,7 +66,7 @@ pub spec fn Machine.is_at_start(self) -> Bool {
 
 pub fn Machine.new(id: Count) -> Machine {
   claim result.id == id and result.run == 1 and result.is_at_start()
-  claim result.gems_earned == 0 and result.last_bonus is none
+  claim result.gems_earned == 0 and result.last_bonus is none and result.orders == Orders {}
 
   seed = seed_for(id, 1)
   Machine { id, run: 1, seed, balance: seed }
@@ -81,6 +85,7 @@ pub fn Machine.step_to(edit self, take balance: Number, cause: Cause) -> Bonus? 
       and @run == old @run + 1
       and @gems_earned == old @gems_earned + bonus.palindrome.length() * bonus.steps
       and @last_bonus == bonus
+      and (if @orders.start is some(start) { @balance == start })
     none => @balance == old balance
       and @run == old @run
       and @steps == old @steps + 1
@@ -103,17 +108,29 @@ pub fn Machine.step_to(edit self, take balance: Number, cause: Cause) -> Bonus? 
   bonus
 }
 
-// Ends the run, and starts the next from `chosen`, or else from the mint's own next number.
+// Ends the run. The next starts from `chosen`, or else as ordered, or else from the mint's own next
+// number.
 pub fn Machine.restart(edit self, chosen: Seed?) {
   claim @run == old @run + 1 and @gems_earned == old @gems_earned
   claim @last_bonus == old @last_bonus
   claim if chosen is some(seed) { @balance == seed }
+  claim if chosen is none and @orders.start is some(start) { @balance == start }
 
   @run += 1
-  @seed = chosen else seed_for(@id, @run)
+  @seed = chosen else @orders.start else seed_for(@id, @run)
   @balance = @seed
   @steps = 0
   @swaps_used = 0
+}
+
+pub spec fn Machine.has_only_taken(self, orders: Orders, was: Machine) -> Bool {
+  self == Machine { ..was, orders }
+}
+
+pub fn Machine.set_orders(edit self, take orders: Orders) {
+  claim @has_only_taken(old orders, old self)
+
+  @orders = orders
 }
 
 // The bonus that ended the last run, for as long as the new run hasn't taken a step.

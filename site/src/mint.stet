@@ -3,6 +3,7 @@ import json { Json }
 import ./forecast { Stage }
 import ./machine { Bonus, Count, Machine, pays_once }
 import ./number { Number, worth }
+import ./orders { Orders }
 import ./seeds { Seed }
 import ./shop { Terms, Ware }
 import ./sum { add_reversal, add_without_carries, carries_in }
@@ -52,6 +53,7 @@ pub type Mint {
       }
     }
   }
+  claim every method except [set_orders] { keeps_orders(old self, self) }
 
 pub Mint is Json
 
@@ -62,6 +64,17 @@ pub spec fn keeps_purchases(before: Mint, after: Mint) -> Bool {
     and every upgrade: Upgrade {
       after.workshop.level(upgrade) >= before.workshop.level(upgrade)
     }
+}
+
+// Each machine has the orders that it had, and a new one has none.
+pub spec fn keeps_orders(before: Mint, after: Mint) -> Bool {
+  every id, machine in after.machines {
+    if id < before.machines.size {
+      machine.orders == before.machines[id].orders
+    } else {
+      machine.orders == Orders {}
+    }
+  }
 }
 
 // Nothing has been bought, with coins or with gems.
@@ -234,6 +247,7 @@ pub fn Mint.play(edit self, id: Size, move: Move) -> Bonus? {
       and (bonus.cause == :swap) == (move is :swap(_, _))
       and after.run == before.run + 1
       and after.is_at_start()
+      and (if before.orders.start is some(start) { after.balance == start })
   }
 
   // It goes at the end of the ledger, which drops its oldest bonus only when it's full.
@@ -287,7 +301,8 @@ pub spec fn Mint.can_melt(self, id: Size, seed: Seed?) -> Bool {
     and if seed is some(chosen) { chosen.digits.size <= @workshop.effect(:engraver) }
 }
 
-// One machine has started its next run, from `seed` if there is one, and nothing else has changed.
+// One machine has started its next run, from `seed` or else as ordered, and nothing else has
+// changed.
 pub spec fn is_melted(before: Mint, id: Size, seed: Seed?, after: Mint) -> Bool {
   was = before.machines.get(id) else return false
   machine = after.machines.get(id) else return false
@@ -295,6 +310,7 @@ pub spec fn is_melted(before: Mint, id: Size, seed: Seed?, after: Mint) -> Bool 
     and machine.is_at_start()
     and machine.gems_earned == was.gems_earned
     and (if seed is some(chosen) { machine.balance == chosen })
+    and (if seed is none and was.orders.start is some(start) { machine.balance == start })
     and after.machines == before.machines.with_item_at(id, machine)
     and buys_nothing(before, after)
     and after.ledger == before.ledger
@@ -309,6 +325,30 @@ pub fn Mint.melt(edit self, id: Size, seed: Seed?) {
   if id >= @machines.size { fail Refused {} }
   if seed is some(chosen) and chosen.length() > @workshop.longest_seed() { fail Refused {} }
   @machines[id].restart(seed)
+}
+
+// Orders need the Clerk, and a starting number that the machine could be melted down to.
+pub spec fn Mint.can_order(self, id: Size, orders: Orders) -> Bool {
+  @workshop.level(:clerk) > 0 and @can_melt(id, orders.start)
+}
+
+// One machine has these orders, and nothing else has changed, not even its current run.
+pub spec fn is_ordered(before: Mint, id: Size, orders: Orders, after: Mint) -> Bool {
+  was = before.machines.get(id) else return false
+  machine = after.machines.get(id) else return false
+  machine.has_only_taken(orders, was)
+    and after.machines == before.machines.with_item_at(id, machine)
+    and buys_nothing(before, after)
+    and after.ledger == before.ledger
+}
+
+pub fn Mint.set_orders(edit self, id: Size, orders: Orders) {
+  claim succeeds == (old self).can_order(id, orders)
+  claim if fails { identical(self, old self) } else { is_ordered(old self, id, orders, self) }
+
+  if id >= @machines.size or not @workshop.has_clerk() { fail Refused {} }
+  if orders.start is some(start) and start.length() > @workshop.longest_seed() { fail Refused {} }
+  @machines[id].set_orders(orders)
 }
 
 pub fn Mint.upgrade(edit self, upgrade: Upgrade) {

@@ -82,3 +82,33 @@ test "a starting number of one's own has to fit the engraver" {
   mint.melt(0, coins("196"))
   expect mint.balance(0) == "196"
 }
+
+test "orders need the Clerk, a machine, and an engraver that can cut their starting number" {
+  var mint = mint_at("196", gems: 150)
+  expect mint.set_orders(0, Orders { limit: 6 }) fails Refused {}
+  mint.upgrade(:clerk)
+  expect mint.gems() == 100
+  mint.set_orders(0, Orders { limit: 6 })
+  expect mint.set_orders(1, Orders { limit: 6 }) fails Refused {}
+  expect mint.set_orders(0, Orders { start: coins("89") }) fails Refused {}
+  mint.upgrade(:engraver)
+  expect mint.set_orders(0, Orders { start: coins("1997") }) fails Refused {}
+  expect mint.machines[0].orders == Orders { limit: 6 }
+}
+
+test "every later run starts as ordered, however the last one ended" {
+  var mint = mint_at("110", swappers: 1, levels: [(:clerk, 1), (:engraver, 1)])
+  mint.set_orders(0, Orders { start: coins("89") })
+  expect mint.balance(0) == "110"
+  match each(some(Move.press), some(:swap(0, 1)), none) {
+    some(move) => expect mint.play(0, move) is not none
+    none => mint.melt(0, none)
+  }
+
+  expect (mint.machines[0].run, mint.balance(0)) == (2, "89")
+
+  // A number of the player's own is for one run.
+  mint.melt(0, coins("12"))
+  expect mint.play(0, :press)?.seed == coins("12")
+  expect mint.balance(0) == "89"
+}

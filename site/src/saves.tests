@@ -8,9 +8,10 @@ import ./mint { ledger_size }
 const saved = """
   \{"mint":\{"machines":[
   \{"id":0,"run":2,"seed":"59","balance":"59","steps":0,"swaps_used":0,"gems_earned":52,"last_bonus":
-  \{"machine":0,"run":1,"seed":"23456789","palindrome":"1331","steps":3,"cause":"purchase"}},
-  \{"id":1,"run":1,"seed":"1997","balance":"1979","steps":1,"swaps_used":1,"gems_earned":0}],
-  "absorbers":2,"swappers":1,"workshop":\{"levels":[["flywheel",1]]},"gems_spent":15,"ledger":[
+  \{"machine":0,"run":1,"seed":"23456789","palindrome":"1331","steps":3,"cause":"purchase"},
+  "orders":\{"absorbers":2,"swappers":1,"machines":6,"limit":8,"start":"89"}},
+  \{"id":1,"run":1,"seed":"1997","balance":"1979","steps":1,"swaps_used":1,"gems_earned":0,"orders":\{}}],
+  "absorbers":2,"swappers":1,"workshop":\{"levels":[["flywheel",1],["engraver",1],["clerk",1]]},"gems_spent":15,"ledger":[
   \{"machine":0,"run":1,"seed":"23456789","palindrome":"1331","steps":3,"cause":"purchase"}]},
   "drives":[\{"motor":\{"running":"2027-03-01T09:00:03.900252Z"},"uses_foreman":true,"stored":0},
   \{"motor":"held","uses_foreman":false,"stored":7},
@@ -41,6 +42,16 @@ test "a save from before drives stored presses still reads" {
   expect json.encode(works) == saved.replace("\n", "").replace(`"stored":7`, `"stored":0`)
 }
 
+test "a save from before the Clerk still reads, and has no orders" {
+  orders = `{"absorbers":2,"swappers":1,"machines":6,"limit":8,"start":"89"}`
+  blank = saved.replace("\n", "").replace(orders, "\{}").replace(`,["engraver",1],["clerk",1]`, "")
+  older = blank.replace(`,"orders":{}`, "")
+  expect not older.contains("orders") and not older.contains("clerk")
+  works = json.try_decode<Works>(older) else panic("the save is unreadable")
+  expect works.mint.machines.all(machine => machine.orders.is_blank())
+  expect json.encode(works) == blank
+}
+
 test "a save that breaks a rule is refused" {
   (good, bad) = each(
     (`"balance":"1979"`, `"balance":"1991"`),
@@ -52,6 +63,10 @@ test "a save that breaks a rule is refused" {
     (`"swaps_used":1`, `"swaps_used":2`),
     (`"gems_spent":15`, `"gems_spent":53`),
     (`"stored":7`, `"stored":-1`),
+    (`"machines":6`, `"machines":7`),
+    (`"limit":8`, `"limit":5`),
+    (`"start":"89"`, `"start":"88"`),
+    (`"start":"89"`, `"start":"12345678"`),
     (`{"motor":"held","uses_foreman":false,"stored":7},`, ""),
   )
   expect not reads(saved.replace(good, bad))

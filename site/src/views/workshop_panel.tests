@@ -11,6 +11,7 @@ test "each upgrade shows what it changes, and needs its gems" {
     "None → 3 digits",
     "300 presses → 1,000 presses",
     "None → Hired",
+    "None → Hired",
   ]
   expect tab.is_disabled("Spyglass for 25 gems")
   tab.click("Flywheel for 15 gems")
