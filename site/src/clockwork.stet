@@ -1,12 +1,13 @@
 // The idle half of the game: when each machine presses by itself, and what it does then.
 import json { Json }
+import ./clerk { Purchase, gives_up, is_given_up, purchase_for }
 import ./forecast { look_ahead }
 import ./machine { Bonus, Count }
 import ./medals { Records }
 import ./mint { Mint, Move, buys_nothing, is_melted, is_ordered, keeps_orders, keeps_purchases }
 import ./orders { Orders }
 import ./seeds { Seed }
-import ./shop { max_machines }
+import ./shop { Ware, max_machines }
 import ./workshop { Upgrade, Workshop }
 
 // A machine rests for this long after a bonus, on top of its beat, so that the coin can be seen.
@@ -42,7 +43,7 @@ pub type Works {
   pub readonly records: Records = Records {},
 } where drives.size == max_machines
   // Starting, holding and the like leave the coins, the gems and the medals alone.
-  claim every method except [play, press_ahead, run_until, melt, upgrade, set_orders] {
+  claim every method except [play, press_ahead, run_until, take_beat, melt, upgrade, set_orders] {
     identical(@mint, old @mint) and identical(@records, old @records)
   }
   // Nothing takes back a purchase or a gem, or brings back a run so that it could pay again.
@@ -57,9 +58,16 @@ pub type Works {
   // A machine that the player has held stays held until they start it.
   claim every method except [start] { keeps_holds(old self, self) }
   // Waiting for the player, or for a choice, neither starts a machine nor stops one.
-  claim every method except [start, hold, hold_for_run, play, press_ahead, run_until, melt] {
-    keeps_motors(old self, self)
-  }
+  claim every method except [
+    start,
+    hold,
+    hold_for_run,
+    play,
+    press_ahead,
+    run_until,
+    take_beat,
+    melt,
+  ] { keeps_motors(old self, self) }
   // Only the player's switch turns a foreman on or off.
   claim every method except [set_foreman] { keeps_foremen(old self, self) }
   // Only the player changes a machine's orders.
@@ -106,11 +114,26 @@ spec fn leaves_other_drives(before: Works, after: Works, id: Size) -> Bool {
   }
 }
 
-// What the machines did by themselves.
-pub data Tally { presses: Int = 0, gems: Int = 0 }
+// What the machines did by themselves. Any move counts as the press whose beat it took.
+pub data Tally {
+  presses: Int = 0,
+  gems: Int = 0,
+  // What their orders had them buy, and how many runs they melted.
+  absorbers: Int = 0,
+  swappers: Int = 0,
+  machines: Int = 0,
+  melts: Int = 0,
+}
 
 pub fn Tally.plus(self, other: Tally) -> Tally {
-  Tally { presses: @presses + other.presses, gems: @gems + other.gems }
+  Tally {
+    presses: @presses + other.presses,
+    gems: @gems + other.gems,
+    absorbers: @absorbers + other.absorbers,
+    swappers: @swappers + other.swappers,
+    machines: @machines + other.machines,
+    melts: @melts + other.melts,
+  }
 }
 
 pub fn Works.new() -> Works { Works.of(Mint()) }
@@ -167,9 +190,18 @@ pub fn Works.play(edit self, id: Size, move: Move, now: Moment) -> Bonus? {
 
   claim leaves_other_drives(old self, self, id)
 
+  // A new machine starts running, and is owed no presses.
+  claim every added in @drives[old @mint.machines.size..@mint.machines.size] {
+    added.motor == :running(now + @mint.workshop.beat()) and added.stored == 0
+  }
+
   bonus = @mint.play(id, move)
   @records.note(bonus, @mint.longest_balance())
-  if move is :buy(:machine, _) { @start(@mint.machines.size - 1, now) }
+  if move is :buy(:machine, _) {
+    edit added = @drives[@mint.machines.size - 1]
+    (added.motor, added.stored) = (:running(now + @mint.workshop.beat()), 0)
+  }
+
   match @drives[id].motor {
     // If the machine is still catching up, this move takes the place of just one press.
     :running(due) => @drives[id].motor = :running(min(due, now) + @mint.workshop.beat())
@@ -362,18 +394,35 @@ fn Drive.is_due(self, now: Moment) -> Bool {
 
 // Makes one slice of the presses that have fallen due, on every machine but `skipped`.
 pub fn Works.run_until(edit self, now: Moment, skipped: Size? = none) -> Tally {
-  // Nothing is bought or melted behind the player's back, and the gems are reported truly.
-  claim buys_nothing(old @mint, @mint)
-  claim Mint.melt never called
-  claim result.gems == @mint.purse() - old @mint.purse()
-
-  // A machine only presses, or absorbs by its foreman, and never ahead of its time.
-  claim before Mint.play(_, id, move) {
-    move == :press
-      or (move == :absorb and old @mint.workshop.has_foreman() and old @drives[id].uses_foreman)
+  // Nothing is bought or melted behind the player's back, and what's done is reported truly.
+  claim buys_only_as_ordered(old @mint, @mint) and is_tally_true(old @mint, @mint, result)
+  claim if every machine in old @mint.machines { machine.orders == Orders {} } {
+    buys_nothing(old @mint, @mint) and Mint.melt never called
   }
 
-  claim before Works.play(works, id, _, _) {
+  // A machine only presses, absorbs by its foreman, or makes a purchase that its own orders ask for
+  // and that pays.
+  claim before Mint.play(mint, id, move) {
+    match move {
+      :press => true
+      :absorb => old @mint.workshop.has_foreman() and old @drives[id].uses_foreman
+      :swap(_, _) => false
+      :buy(ware, _) => (old @mint.machines[id].orders).wanted(ware) is some(most)
+        and mint.owned(ware) < most
+        and mint.outcome(id, move) is some(left)
+        and left.is_palindrome()
+    }
+  }
+
+  // It only melts at its own limit, and never a run that its forecast shows would pay.
+  claim before Mint.melt(mint, id, seed) {
+    seed is none
+      and mint.machines[id].orders == old @mint.machines[id].orders
+      and is_given_up(mint, id, old @mint.workshop.has_foreman() and old @drives[id].uses_foreman)
+  }
+
+  // It never moves ahead of its time.
+  claim before Works.take_beat(works, id, _, _) {
     works.drives[id].motor is :running(due) and due <= now
   }
 
@@ -384,8 +433,8 @@ pub fn Works.run_until(edit self, now: Moment, skipped: Size? = none) -> Tally {
 
   var tally = Tally {}
   for id in 0..@mint.machines.size {
-    invariant buys_nothing(old @mint, @mint) and keeps_holds(old self, self)
-    invariant tally.gems == @mint.purse() - old @mint.purse() and tally.gems >= 0
+    invariant buys_only_as_ordered(old @mint, @mint) and keeps_holds(old self, self)
+    invariant is_tally_true(old @mint, @mint, tally)
 
     // The machines are taken in order, so none from this one on has moved yet.
     invariant only_due_have_moved(old self, self, id, now, skipped)
@@ -399,8 +448,8 @@ pub fn Works.run_until(edit self, now: Moment, skipped: Size? = none) -> Tally {
     var digits = 0
     while digits < digits_per_slice {
       // As in the outer loop, but this machine may have moved too.
-      invariant buys_nothing(old @mint, @mint) and keeps_holds(old self, self)
-      invariant tally.gems == @mint.purse() - old @mint.purse() and tally.gems >= 0
+      invariant buys_only_as_ordered(old @mint, @mint) and keeps_holds(old self, self)
+      invariant is_tally_true(old @mint, @mint, tally)
       invariant only_due_have_moved(old self, self, id + 1, now, skipped)
 
       // This machine has been pressed only if it was due, and if it was, it will be.
@@ -414,12 +463,29 @@ pub fn Works.run_until(edit self, now: Moment, skipped: Size? = none) -> Tally {
       :running(due) = @drives[id].motor else break
       if due > now { break }
       digits += @mint.machines[id].balance.length()
-      bonus = @play(id, @own_move(id), now) catch _ { panic("a machine's own move was refused") }
-      tally = tally.plus(Tally { presses: 1, gems: bonus?.gems() else 0 })
+      tally = tally.plus(@take_beat(id, due, now))
     }
   }
 
   tally
+}
+
+// No gem has been spent, and no ware has gone past the most that some machine's orders ask for.
+spec fn buys_only_as_ordered(before: Mint, after: Mint) -> Bool {
+  identical(after.workshop, before.workshop)
+    and after.gems_spent == before.gems_spent
+    and every ware: Ware {
+      after.owned(ware) == before.owned(ware) or any machine in before.machines {
+        machine.orders.wanted(ware) is some(most) and after.owned(ware) <= most
+      }
+    }
+}
+
+spec fn is_tally_true(before: Mint, after: Mint, tally: Tally) -> Bool {
+  0 <= tally.gems == after.purse() - before.purse()
+    and 0 <= tally.absorbers == after.absorbers - before.absorbers
+    and 0 <= tally.swappers == after.swappers - before.swappers
+    and 0 <= tally.machines == after.machines.size - before.machines.size
 }
 
 // Any machine or drive that has changed is among the first `count`, was due and wasn't skipped.
@@ -448,14 +514,66 @@ fn Works.gather_backlog(edit self, id: Size, now: Moment) {
   drive.stored = 0
 }
 
-// A longer run pays more, so the foreman waits for the last chance that the forecast shows.
-fn Works.own_move(self, id: Size) -> Move {
-  claim result == :press or (result == :absorb and @mint.outcome(id, :absorb) is not none)
+// What a machine does on a beat.
+pub type OwnMove = buy(Purchase) | absorb | melt | press
 
-  if not (@mint.workshop.has_foreman() and @drives[id].uses_foreman) { return :press }
-  if @mint.outcome(id, :absorb) is none { return :press }
+// It's the first of those that applies. The page announces it from here too.
+pub fn Works.own_move(self, id: Size) -> OwnMove {
+  spec machine = @mint.machines[id]
+  spec purchase = purchase_for(@mint, machine.orders, machine.balance)
+  claim match result {
+    :buy(chosen) => purchase == chosen
+    :absorb => purchase is none and @foreman_absorbs(id)
+    :melt | :press => purchase is none
+      and not @foreman_absorbs(id)
+      and (result == :melt) == is_given_up(@mint, id, @has_foreman_on(id))
+  }
+
+  own = @mint.machines[id]
+  if purchase_for(@mint, own.orders, own.balance) is some(ordered) { return :buy(ordered) }
+  if @foreman_absorbs(id) { return :absorb }
+  if gives_up(@mint, id, @has_foreman_on(id)) { :melt } else { :press }
+}
+
+fn Works.has_foreman_on(self, id: Size) -> Bool {
+  claim result == (@mint.workshop.level(:foreman) > 0 and @drives[id].uses_foreman)
+
+  @mint.workshop.has_foreman() and @drives[id].uses_foreman
+}
+
+// A longer run pays more, so the foreman waits for the last chance that the forecast shows.
+fn Works.foreman_absorbs(self, id: Size) -> Bool {
+  claim if result {
+    @has_foreman_on(id) and @mint.outcome(id, :absorb) is not none
+  }
+
+  if not @has_foreman_on(id) or @mint.outcome(id, :absorb) is none { return false }
   forecast = look_ahead(@mint.machines[id].balance, @mint.workshop.range())
   has_later_chance = forecast.verdict is :palindrome_in(_)
     or forecast.stages[1..].any(stage => @mint.absorbed(stage) is not none)
-  if has_later_chance { :press } else { :absorb }
+  not has_later_chance
+}
+
+// Makes a running machine's own move, in place of the press that was `due`.
+fn Works.take_beat(edit self, id: Size, due: Moment, now: Moment) -> Tally {
+  move: Move = match @own_move(id) {
+    :buy(purchase) => :buy(purchase.ware, purchase.terms)
+    :absorb => :absorb
+    :press => :press
+    :melt => {
+      @mint.melt(id, none) catch _ { panic("a machine's own melt was refused") }
+      @records.note(none, @mint.longest_balance())
+      @drives[id].motor = :running(due + @mint.workshop.beat())
+      return Tally { presses: 1, melts: 1 }
+    }
+  }
+
+  bonus = @play(id, move, now) catch _ { panic("a machine's own move was refused") }
+  Tally {
+    presses: 1,
+    gems: bonus?.gems() else 0,
+    absorbers: Int(move is :buy(:absorber, _)),
+    swappers: Int(move is :buy(:swapper, _)),
+    machines: Int(move is :buy(:machine, _)),
+  }
 }

@@ -3,6 +3,7 @@ import test_tabs { BrowserTab, css, open_blank_tab }
 import ./clockwork { Works }
 import ./mint { Mint }
 import ./number { Number }
+import ./orders { Orders }
 import ./workshop { Upgrade, Workshop }
 
 pub fn coins(text: Str) -> Number { Number.parse(text) else panic("{text} isn't a number") }
@@ -29,6 +30,19 @@ pub fn mint_at(
     workshop,
   )
   json.try_decode<Mint>(saved) else panic("that isn't a possible game")
+}
+
+// The same, once the Clerk has been hired and has taken the first machine's orders.
+pub fn mint_under(
+  orders: Orders,
+  balance: Str = "196",
+  absorbers: Int = 0,
+  levels: List<(Upgrade, Int)> = [],
+) -> Mint {
+  var needed: List<(Upgrade, Int)> = [(:clerk, 1), (:engraver, Int(orders.start is not none))]
+  var mint = mint_at(balance, absorbers: absorbers, levels: needed + levels)
+  mint.set_orders(0, orders) catch _ { panic("those orders were refused") }
+  mint
 }
 
 // Several machines that all have this balance, and the fastest flywheel.
