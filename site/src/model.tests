@@ -1,12 +1,13 @@
 // Plays random games against a slow model, which knows only text and the library's big integers. It
-// keeps its own steps, swaps, tools, prices, gems, ledger and timing. All that it takes from the
-// program is the number that each run starts from.
+// keeps its own steps, swaps, tools, prices, gems, ledger, orders and timing. All that it takes
+// from the program is the mint's own choice of a number to start from.
 import big
 import json
 import random
 import ./clockwork { Pause, Tally, Works }
 import ./helpers { coins, mint_at }
 import ./mint { Move }
+import ./orders { Orders }
 import ./seeds { seed_for }
 import ./shop { Terms, Ware }
 import ./workshop { Upgrade }
@@ -52,6 +53,14 @@ fn nearest_palindrome(text: Str) -> Text {
   if text.size > 1 and digits[0] == '0' { "9".repeat(text.size - 1) } else { digits.utf8_lossy() }
 }
 
+fn paid(balance: Str, price: Str, terms: Terms) -> Text? {
+  rest = try minus(balance, price)
+  if terms == :price { return rest }
+  left = nearest_palindrome(rest)
+  tip = try minus(rest, left)
+  if tip != "0" and tip.size <= price.size.ceil_div(2) { left } else { none }
+}
+
 // A price such as 345543.
 fn hill(first_digit: Int, length: Int) -> Text {
   up = List.filled_by(length.ceil_div(2), i => "{(first_digit + i) % 10}").join("")
@@ -81,8 +90,13 @@ data Coin { machine: Int, run: Int, seed: Text, palindrome: Text, gems: Int }
 // A machine is running if it has a time for its next press.
 data Timer { next: Moment? = none, is_held: Bool = false, has_foreman: Bool = true }
 
+// `most` has a number for each ware, in the shop's order.
+data Memo { most: List<Int?> = [none, none, none], limit: Int? = none, start: Text? = none }
+
 data Model {
   timers: List<Timer> = [Timer {}],
+  memos: List<Memo> = [Memo {}],
+  melted_by_order: Int = 0,
   runs: List<Run>,
   absorbers: Int,
   swappers: Int,
@@ -109,14 +123,7 @@ fn Model.outcome(self, id: Size, move: Move) -> Text? {
     :press => pressed(run.balance)
     :absorb => absorbed(run.balance, @absorbers)
     :swap(a, b) => if run.swaps < @swappers { swapped(run.balance, a, b) } else { none }
-    :buy(ware, :price) => minus(run.balance, try @price(ware))
-    :buy(ware, :price_and_tip) => {
-      price = try @price(ware)
-      rest = try minus(run.balance, price)
-      left = nearest_palindrome(rest)
-      tip = try minus(rest, left)
-      if tip != "0" and tip.size <= price.size.ceil_div(2) { left } else { none }
-    }
+    :buy(ware, terms) => paid(run.balance, try @price(ware), terms)
   }
 }
 
@@ -124,7 +131,11 @@ fn Model.beat(self) -> Duration {
   [2400ms, 1800ms, 1300ms, 900ms, 600ms, 400ms, 250ms][@level(:flywheel)]
 }
 
-// This and the next two return false for a refusal. A machine only rests if it's up to date.
+fn Model.can_engrave(self, seed: Text?) -> Bool {
+  (seed?.size else 0) <= [0, 3, 5, 9, 13, 19][@level(:engraver)]
+}
+
+// This and the next three return false for a refusal. A machine only rests if it's up to date.
 fn Model.play(edit self, id: Size, move: Move, now: Moment, rest: Duration = 1500ms) -> Bool {
   left = @outcome(id, move) else return false
   @runs[id].steps += 1
@@ -135,6 +146,7 @@ fn Model.play(edit self, id: Size, move: Move, now: Moment, rest: Duration = 150
     :buy(:machine, _) => {
       @runs.push(Run.start(@runs.size, 1))
       @timers.push(Timer { next: now + @beat() })
+      @memos.push(Memo {})
     }
     :press | :absorb => {}
   }
@@ -148,7 +160,7 @@ fn Model.play(edit self, id: Size, move: Move, now: Moment, rest: Duration = 150
     @struck.push(
       (Coin { machine: id, run: run.number, seed: run.seed, palindrome: left, gems }, move)
     )
-    @runs[id] = Run.start(id, run.number + 1)
+    @runs[id] = Run.start(id, run.number + 1, chosen: @memos[id].start)
     if not @timers[id].is_held { @timers[id].next = now + rest + @beat() }
   }
 
@@ -156,8 +168,9 @@ fn Model.play(edit self, id: Size, move: Move, now: Moment, rest: Duration = 150
 }
 
 fn Model.melt(edit self, id: Size, chosen: Text?, now: Moment) -> Bool {
-  if chosen is some(seed) and seed.size > [0, 3, 5, 9, 13, 19][@level(:engraver)] { return false }
-  @runs[id] = Run.start(id, @runs[id].number + 1, chosen: chosen)
+  if not @can_engrave(chosen) { return false }
+  start = if chosen is none { @memos[id].start } else { chosen }
+  @runs[id] = Run.start(id, @runs[id].number + 1, chosen: start)
   if not @timers[id].is_held { @timers[id].next = now + @beat() }
   true
 }
@@ -167,6 +180,41 @@ fn Model.upgrade(edit self, upgrade: Upgrade) -> Bool {
   if cost > @gems { return false }
   @gems -= cost
   @upgrades.push(upgrade)
+  true
+}
+
+fn Model.order(edit self, id: Size, memo: Memo) -> Bool {
+  if @level(:clerk) == 0 or not @can_engrave(memo.start) { return false }
+  @memos[id] = memo
+  true
+}
+
+fn Model.owned(self) -> List<Int> { [@absorbers, @swappers, @runs.size] }
+
+fn Model.ordered_purchase(self, id: Size, balance: Str) -> Move? {
+  for i, ware in [Ware.absorber, :swapper, :machine] {
+    if @owned()[i] >= (@memos[id].most[i] else 0) { continue }
+    price = @price(ware) else panic("an order is for too many machines")
+    for terms in [Terms.price_and_tip, :price] {
+      if paid(balance, price, terms) is some(left) and left == backward(left) {
+        return :buy(ware, terms)
+      }
+    }
+  }
+
+  none
+}
+
+fn Model.gives_up(self, id: Size) -> Bool {
+  var balance = copy @runs[id].balance
+  if balance.size < (@memos[id].limit else return false) { return false }
+  has_foreman = @level(:foreman) == 1 and @timers[id].has_foreman
+  for _ in 0..=4 + 2 * @level(:spyglass) {
+    if balance == backward(balance) or @ordered_purchase(id, balance) is not none { return false }
+    if has_foreman and absorbed(balance, @absorbers) is not none { return false }
+    balance = pressed(balance)
+  }
+
   true
 }
 
@@ -189,7 +237,15 @@ fn Model.run_until(edit self, now: Moment, stopped: Size?) -> Int {
   for id in 0..@runs.size {
     if stopped == id { continue }
     while @timers[id].next is some(next) and next <= now {
-      _ = @play(id, @own_move(id), next, rest: if next + @beat() > now { 1500ms } else { 0s })
+      move = @ordered_purchase(id, @runs[id].balance) else @own_move(id)
+      if move == :press and @gives_up(id) {
+        _ = @melt(id, none, next)
+        @melted_by_order += 1
+      } else {
+        _ = @play(id, move, next, rest: if next + @beat() > now { 1500ms } else { 0s })
+        if move is :buy(:machine, _) { @timers[@runs.size - 1].next = now + @beat() }
+      }
+
       moves += 1
     }
   }
@@ -204,6 +260,11 @@ type Place = Size where it < 6
 type Presses = Size where it <= 12
 type Tenths = Size where it <= 100
 type Choice = Size where it < chosen_seeds.size
+
+type Few = Size where it <= 6
+
+// The limit is `spare` digits above the lowest that's allowed.
+data Request { absorbers: Few?, swappers: Few?, machines: Few?, spare: Few?, start: Choice? }
 
 type Step =
   | press
@@ -222,6 +283,7 @@ type Step =
   | keep_finger_down(Tenths)
   | give_up_choice(Tenths)
   | close_during_choice(Tenths)
+  | order(Request)
 
 // The program and its model, side by side.
 data Game { works: Works, model: Model, now: Moment }
@@ -250,10 +312,37 @@ fn Game.play(edit self, id: Size, move: Move) {
 // Lets time pass, in which every machine presses but `stopped`.
 fn Game.wait(edit self, tenths: Tenths, stopped: Size? = none) {
   @now += 100ms * tenths
-  gems = @model.gems
+  (gems, owned, melts) = (@model.gems, @model.owned(), @model.melted_by_order)
   presses = @model.run_until(@now, stopped)
-  expect @works.run_until(@now, skipped: stopped) == Tally { presses, gems: @model.gems - gems }
+  expect @works.run_until(@now, skipped: stopped) == Tally {
+    presses,
+    gems: @model.gems - gems,
+    absorbers: @model.owned()[0] - owned[0],
+    swappers: @model.owned()[1] - owned[1],
+    machines: @model.owned()[2] - owned[2],
+    melts: @model.melted_by_order - melts,
+  }
+
   expect not @works.is_due(@now, skipped: stopped)
+}
+
+fn Game.order(edit self, id: Size, request: Request) {
+  start: Text? = request.start.map(choice => chosen_seeds[choice])
+  limit = request.spare.map(spare => max(6, (start?.size else 0) + 1) + spare)
+  memo = Memo { most: [request.absorbers, request.swappers, request.machines], limit, start }
+  orders = Orders {
+    absorbers: request.absorbers,
+    swappers: request.swappers,
+    machines: request.machines,
+    limit,
+    start: start.map(text => coins(text)),
+  }
+
+  if @model.order(id, memo) {
+    @works.set_orders(id, orders)
+  } else {
+    expect @works.set_orders(id, orders) fails _
+  }
 }
 
 fn Game.take_step(edit self, pick: u8, step: Step) {
@@ -319,6 +408,7 @@ fn Game.take_step(edit self, pick: u8, step: Step) {
       if @model.timers[id].next is not none { @model.timers[id].next = @now + @model.beat() }
       @wait(tenths)
     }
+    :order(request) => @order(id, request)
   }
 
   @compare()
@@ -340,6 +430,12 @@ fn Game.compare(self) {
     next: if drive.motor is :running(due) { due } else { none },
     is_held: drive.motor == :held,
     has_foreman: drive.uses_foreman,
+  })
+
+  expect model.memos == mint.machines.map(machine => Memo {
+    most: [machine.orders.absorbers, machine.orders.swappers, machine.orders.machines],
+    limit: machine.orders.limit,
+    start: machine.orders.start?.text(),
   })
 
   for ware in Ware.all { expect mint.price(ware)?.text() == model.price(ware) }
@@ -403,6 +499,47 @@ test "long games agree with the model, and pay in every way that there is" {
   expect paid_by.has(:press) and paid_by.has(:absorb) and paid_by.any(move => move is :swap(_, _))
   expect paid_by.any(move => move is :buy(_, :price))
   for ware in Ware.all { expect paid_by.has(:buy(ware, :price_and_tip)) }
+}
+
+fn some_few(edit dice: random.Rng) -> Few? {
+  if dice.below(3) == 0 { none } else { Few(dice.below(7)) }
+}
+
+fn any_request(edit dice: random.Rng) -> Request {
+  Request {
+    absorbers: some_few(edit dice),
+    swappers: some_few(edit dice),
+    machines: some_few(edit dice),
+    spare: some_few(edit dice),
+    start: Choice.of(dice.below(2 * chosen_seeds.size)),
+  }
+}
+
+// The machines are mostly left to themselves, so that it's their orders that do the buying.
+test "long games under orders agree with the model, and buy every ware and melt" {
+  var bought = [0, 0, 0], melts = 0
+  for seed in 0..24 {
+    var game = Game("196", 0, [50, 550, 20_000][seed % 3]), dice = random.new(u64(seed))
+    for step in [Step.upgrade(:clerk), :start] { game.take_step(0, step) }
+    for _ in 0..300 {
+      step: Step = match dice.below(12) {
+        0 => :order(any_request(edit dice))
+        1 => :upgrade(Upgrade.all[dice.below(Upgrade.all.size)])
+        2 => any_step(edit dice)
+        3 => :start
+        else => :wait(dice.below(101))
+      }
+
+      owned = game.model.owned()
+      game.take_step(u8(dice.below(256)), step)
+      if step is not :wait(_) { continue }
+      for i in 0..3 { bought[i] += game.model.owned()[i] - owned[i] }
+    }
+
+    melts += game.model.melted_by_order
+  }
+
+  expect bought.all(count => count > 20) and melts > 200
 }
 
 test "the dearest prices are the model's too" {
