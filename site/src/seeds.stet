@@ -53,10 +53,13 @@ pub const famous: List<Famous> = [
 
 pub type SeedProblem = not_a_number | too_long | palindrome
 
+// A player may group the digits of a number with commas or spaces.
+pub fn read_digits(typed: Str) -> Number? { Number.parse(typed.replace(",", "").replace(" ", "")) }
+
 // Reads a starting number that a player has typed. A blank leaves the choice to the mint.
 pub fn read_seed(typed: Str, longest: Int) -> Seed? {
   if typed.is_blank() { return none }
-  number = Number.parse(typed.replace(",", "").replace(" ", "")) else fail SeedProblem.not_a_number
+  number = read_digits(typed) else fail SeedProblem.not_a_number
   if number.length() > longest { fail SeedProblem.too_long }
   Seed.of(number) else fail SeedProblem.palindrome
 }

@@ -1,0 +1,76 @@
+// A machine's orders as a player types them, and what can be wrong with those.
+import ./machine { Count }
+import ./orders { Limit, MachineCount, Orders }
+import ./seeds { SeedProblem, read_digits, read_seed }
+
+pub data Draft {
+  absorbers: Text = "",
+  swappers: Text = "",
+  machines: Text = "",
+  limit: Text = "",
+  start: Text = "",
+}
+
+pub type Field = absorbers | swappers | machines | limit | start
+
+pub type Problem =
+  | not_a_count
+  | too_large
+  | too_many_machines
+  | limit_too_low
+  | bad_seed(SeedProblem)
+  | start_reaches_limit(limit: Int)
+
+pub data BadEntry { field: Field, problem: Problem }
+
+pub fn Draft.of(orders: Orders) -> Draft {
+  Draft {
+    absorbers: count_text(orders.absorbers),
+    swappers: count_text(orders.swappers),
+    machines: count_text(orders.machines),
+    limit: count_text(orders.limit),
+    start: orders.start?.text() else "",
+  }
+}
+
+fn count_text(count: Int?) -> Text {
+  if count is some(number) { "{number}" } else { "" }
+}
+
+// Fails for the first bad entry. The engraver can cut `longest_seed` digits.
+pub fn Draft.read(self, longest_seed: Int) -> Orders {
+  absorbers = read_count(@absorbers, :absorbers)
+  swappers = read_count(@swappers, :swappers)
+  machines = read_machines(@machines)
+  limit = read_limit(@limit)
+  start = read_seed(@start, longest_seed) catch problem {
+    fail BadEntry { field: :start, problem: :bad_seed(problem) }
+  }
+
+  if start is some(seed) and limit is some(digits) and seed.length() >= digits {
+    fail BadEntry { field: :start, problem: :start_reaches_limit(digits) }
+  }
+
+  Orders { absorbers, swappers, machines, limit, start }
+}
+
+// Whether a good limit has been typed, and a balance of this length has reached it.
+pub fn Draft.is_limit_reached(self, length: Int) -> Bool {
+  (read_limit(@limit) catch _ { none }) is some(limit) and length >= limit
+}
+
+fn read_count(typed: Str, field: Field) -> Count? {
+  if typed.is_blank() { return none }
+  number = read_digits(typed) else fail BadEntry { field, problem: :not_a_count }
+  number.text().to_int() else fail BadEntry { field, problem: :too_large }
+}
+
+fn read_machines(typed: Str) -> MachineCount? {
+  count = try read_count(typed, :machines)
+  MachineCount.of(count) else fail BadEntry { field: :machines, problem: :too_many_machines }
+}
+
+fn read_limit(typed: Str) -> Limit? {
+  count = try read_count(typed, :limit)
+  Limit.of(count) else fail BadEntry { field: :limit, problem: :limit_too_low }
+}
