@@ -4,6 +4,7 @@ import widgets/toasts
 import ./clockwork { Pause, Tally, Works, linger_time }
 import ./forecast { look_ahead }
 import ./mint { Mint, Move, Refused }
+import ./orders { Orders }
 import ./seeds { Seed }
 import ./wording
 import ./workshop { Upgrade }
@@ -33,11 +34,12 @@ pub live machine = @mint.machines[@selected]
 pub live drive = @drives[@selected]
 pub live is_running = runs(@selected)
 pub live balance = @machine.balance
+pub live orders = @machine.orders
 pub live range = @mint.workshop.range()
 pub live forecast = look_ahead(@balance, @range)
 pub live stage = @forecast.stages[0]
 
-// The machine that has stopped for a picked digit, or for the question about melting.
+// The machine that has stopped for a picked digit, the question about melting or its orders.
 var pause: Pause? = none
 
 live paused: Size? = if @pause is some(pause) and @store.value.is_paused(pause) {
@@ -178,6 +180,8 @@ task wait_for_lift {
 pub fn melt(seed: Seed?) { steer((works, id, now) => works.melt(id, seed, now)) }
 
 pub fn upgrade(upgrade: Upgrade) { change((works, _, _) => works.upgrade(upgrade)) }
+
+pub fn set_orders(orders: Orders) { change((works, id, _) => works.set_orders(id, orders)) }
 
 pub fn set_foreman(is_on: Bool) { change((works, id, _) => works.set_foreman(id, is_on)) }
 

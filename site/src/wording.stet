@@ -1,6 +1,9 @@
 // How numbers are put into words on the page.
 import ./forecast { Verdict }
 import ./number { Number }
+import ./orders { Orders }
+import ./seeds { SeedProblem }
+import ./shop { Ware }
 
 // The whole number if it has at most `room` digits, and otherwise its two ends. Nothing is ever
 // rounded.
@@ -38,6 +41,40 @@ pub fn verdict(verdict: Verdict) -> Text {
     :palindrome_in(count) => "A palindrome in {presses(count)}"
     :none_within(count) => "No palindrome in the next {presses(count)}"
   }
+}
+
+pub fn seed_problem(problem: SeedProblem, longest: Int) -> Text {
+  match problem {
+    :not_a_number => "Use only the digits 0 to 9."
+    :too_long => "Your engraver can cut {digits(longest)} at most."
+    :palindrome => "That's a palindrome already. A run has to earn one."
+  }
+}
+
+// A sentence for each order that's on.
+pub fn orders(given: Orders) -> List<Text> {
+  var lines = List<Text>()
+  if wares(ware => given.wanted(ware)) is some(wanted) {
+    lines.push("Buy up to {wanted}, whenever that leaves a palindrome.")
+  }
+
+  if given.limit is some(limit) {
+    lines.push("Give up at {digits(limit)}, unless the forecast shows the run paying without you.")
+  }
+
+  if given.start is some(start) { lines.push("Start every later run from {start}.") }
+  lines
+}
+
+// Such as "2 absorbers and 1 machine", or none if there's no count for any ware.
+pub fn wares(count_of: fn(Ware) -> Int?) -> Text? {
+  listed(Ware.all.filter_map(ware => (try count_of(ware)).with_noun(ware.name, "{ware.name}s")))
+}
+
+// Such as "this, that and the other", or none if there's nothing to list.
+pub fn listed(parts: [Text]) -> Text? {
+  last = try parts.last()
+  if parts.size == 1 { last } else { "{parts[..parts.size - 1].join(", ")} and {last}" }
 }
 
 pub fn digits(count: Int) -> Text { count.with_noun("digit", "digits") }

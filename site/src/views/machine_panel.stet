@@ -3,6 +3,7 @@ import ../game
 import ../wording
 import ./controls { Controls }
 import ./melt { MeltButton }
+import ./orders_panel { OrdersPanel }
 import ./showcase { Showcase }
 import ./sum_board { SumBoard }
 
@@ -28,6 +29,7 @@ pub view MachinePanel() {
       }
     </div>
     <Controls/>
+    if game.mint.workshop.has_clerk() { <OrdersPanel/> }
   </section>
 }
 

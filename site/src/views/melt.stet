@@ -2,31 +2,18 @@
 import icons { Icon }
 import widgets/dialog
 import ../game
+import ../question { question }
 import ../seeds { SeedProblem, read_seed }
 import ../wording
 
 pub view MeltButton() {
-  var is_asking = false
-  var was_running = false
+  live asking = question()
 
-  // The question is about one balance, so it goes if another tab moves that on.
-  task drop_question {
-    restart on game.machine.id, game.machine.run, game.machine.steps, game.times_hidden
-
-    close()
-  }
-
-  fn ask() { (@is_asking, @was_running) = (true, game.begin_choice()) }
-
-  // If a picked digit had stopped the machine, it still does.
-  fn close() {
-    if @was_running { game.end_choice() }
-    (@is_asking, @was_running) = (false, false)
-  }
-
-  <button class="ghost small" on.click={ask()}><Icon name={icons.flame}/>"Melt down"</button>
-  if @is_asking {
-    <MeltDialog on.close={close()}/>
+  <button class="ghost small" on.click={@asking.open()}>
+    <Icon name={icons.flame}/>"Melt down"
+  </button>
+  if @asking.is_open {
+    <MeltDialog on.close={@asking.close()}/>
   }
 }
 
@@ -58,14 +45,20 @@ view MeltDialog(on.close) {
           <input
             inputmode="numeric"
             autocomplete="off"
-            placeholder="The mint's choice"
+            placeholder={
+              if game.orders.start is some(start) {
+                "{start}, as ordered"
+              } else {
+                "The mint's choice"
+              }
+            }
             aria-invalid={@problem is not none}
             value={edit @typed}
             on.input={@problem = none}
           />
         </label>
         if @problem is some(found) {
-          <p class="danger" role="alert">{explain(found, @longest)}</p>
+          <p class="danger" role="alert">{wording.seed_problem(found, @longest)}</p>
         }
         <Famous longest={@longest} on.pick={(@typed, @problem) = (value, none)}/>
       }
@@ -89,12 +82,4 @@ view Famous(longest: Int, on.pick: Text) {
       </button>
     }
   </div>
-}
-
-fn explain(problem: SeedProblem, longest: Int) -> Text {
-  match problem {
-    :not_a_number => "Use only the digits 0 to 9."
-    :too_long => "Your engraver can cut {wording.digits(longest)} at most."
-    :palindrome => "That's a palindrome already. A run has to earn one."
-  }
 }
