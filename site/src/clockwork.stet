@@ -136,6 +136,14 @@ pub fn Tally.plus(self, other: Tally) -> Tally {
   }
 }
 
+pub fn Tally.bought(self, ware: Ware) -> Int {
+  match ware {
+    :absorber => @absorbers
+    :swapper => @swappers
+    :machine => @machines
+  }
+}
+
 pub fn Works.new() -> Works { Works.of(Mint()) }
 
 // Its machines are held until their runs end.

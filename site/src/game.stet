@@ -1,7 +1,7 @@
 // The game in progress, which is saved in the browser after every move.
 import storage
 import widgets/toasts
-import ./clockwork { Pause, Tally, Works, linger_time }
+import ./clockwork { OwnMove, Pause, Tally, Works, linger_time }
 import ./forecast { look_ahead }
 import ./mint { Mint, Move, Refused }
 import ./orders { Orders }
@@ -50,6 +50,9 @@ live paused: Size? = if @pause is some(pause) and @store.value.is_paused(pause) 
 
 pub fn runs(id: Size) -> Bool { @drives[id].motor is :running(_) and @paused != id }
 
+// What the machine on show would do on its next beat.
+pub fn next_move() -> OwnMove { @store.value.own_move(@selected) }
+
 // Whether a finger or the mouse button is down in a place where the machine waits.
 var is_gripped = false
 
@@ -60,7 +63,7 @@ var touched: Mint? = none
 var waits_until = Moment.epoch()
 
 // Changes the newest saved game. The page only offers what's allowed, so a refusal means that
-// another tab got there first.
+// another tab got there first, or that another machine bought something while a finger was down.
 fn change(make_change: pure fn(edit Works, Size, Moment) fails Refused) {
   (id, now, shown) = (@selected, Clock.now(), @touched else @mint)
   is_settled = @store.change(works => {
@@ -69,7 +72,8 @@ fn change(make_change: pure fn(edit Works, Size, Moment) fails Refused) {
     check_change(newest, works.mint, shown, id)
     works.mint != newest
   }) catch _ {
-    toasts.show("The game has just moved on in another tab, so nothing was done.", kind: :warning)
+    cause = if @mint.workshop.has_clerk() { ", by an order or in" } else { " in" }
+    toasts.show("The game has just moved on{cause} another tab, so nothing was done.", kind: :warning)
     true
   }
 
@@ -247,7 +251,7 @@ task keep_time {
     }
 
     if tally is some(total) and not @store.value.is_catching_up(now, @paused) {
-      if total.presses >= presses_worth_telling { welcome_back(total) }
+      if total.presses >= presses_worth_telling { toasts.show(wording.welcome(total), duration: 10s) }
       tally = none
     }
 
@@ -259,9 +263,4 @@ task keep_time {
 // Longer balances take longer to save and draw, so their presses are made in larger, rarer batches.
 fn breather() -> Duration {
   50ms + Duration.from_ms(@mint.machines.sum(one => one.balance.length()) / 100)
-}
-
-fn welcome_back(tally: Tally) {
-  work = "{wording.presses(tally.presses)} and paid {wording.gems(tally.gems)}"
-  toasts.show("While you were away, the mint made {work}.", duration: 10s)
 }

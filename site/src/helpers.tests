@@ -87,6 +87,8 @@ pub fn steps(tab: BrowserTab) -> Int {
   tab.texts(css(".facts")).join("").words().list()[3].to_int() else panic("no steps are shown")
 }
 
+pub fn run(tab: BrowserTab) -> Text { tab.texts(css(".machine h2")).join("") }
+
 pub fn press(tab: BrowserTab, times: Int) {
   for _ in 0..times { tab.click("Press") }
 }

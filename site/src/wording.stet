@@ -1,4 +1,5 @@
 // How numbers are put into words on the page.
+import ./clockwork { Tally }
 import ./forecast { Verdict }
 import ./number { Number }
 import ./orders { Orders }
@@ -66,13 +67,26 @@ pub fn orders(given: Orders) -> List<Text> {
   lines
 }
 
-// Such as "2 absorbers and 1 machine", or none if there's no count for any ware.
-pub fn wares(count_of: fn(Ware) -> Int?) -> Text? {
-  listed(Ware.all.filter_map(ware => (try count_of(ware)).with_noun(ware.name, "{ware.name}s")))
+pub fn welcome(tally: Tally) -> Text {
+  var deeds = List<Text>()
+  if wares(ware => if tally.bought(ware) > 0 { tally.bought(ware) } else { none }) is some(bought) {
+    deeds.push("bought {bought}")
+  }
+
+  if tally.melts > 0 { deeds.push("melted {tally.melts.with_noun("run", "runs")}") }
+  work = if deeds.is_empty() {
+    presses(tally.presses)
+  } else {
+    tally.presses.with_noun("move", "moves")
+  }
+
+  by_order = if deeds.is_empty() { "" } else { " It {deeds.join(", and ")}." }
+  "While you were away, the mint made {work} and paid {gems(tally.gems)}.{by_order}"
 }
 
-// Such as "this, that and the other", or none if there's nothing to list.
-pub fn listed(parts: [Text]) -> Text? {
+// Such as "2 absorbers and 1 machine", or none if there's no count for any ware.
+fn wares(count_of: fn(Ware) -> Int?) -> Text? {
+  parts = Ware.all.filter_map(ware => (try count_of(ware)).with_noun(ware.name, "{ware.name}s"))
   last = try parts.last()
   if parts.size == 1 { last } else { "{parts[..parts.size - 1].join(", ")} and {last}" }
 }

@@ -52,8 +52,21 @@ pub view Help(on.close) {
       "Hold stops it for as long as you like."
     </p>
     <p>
-      "A machine also stops while you pick a digit, or while you're asked about melting, and goes on as it was if you change your mind, or hide or close the page. "
+      "A machine also stops while you pick a digit, edit its orders or are asked about melting, and goes on as it was if you change your mind, or hide or close the page. "
       "A finished swap or a forecast row holds it for the rest of the run."
+    </p>
+    <p>
+      "Hire the Clerk, and each machine takes "
+      <strong>"standing orders"</strong>
+      ", which are off while blank. "
+      "Buy up to has it buy a ware whenever that leaves a palindrome, until the mint has that many. "
+      "Give up at has it melt a balance of that many digits, unless its forecast shows a palindrome, an ordered purchase or an absorb for its foreman. "
+      "Start from sets the number for its later runs, if your engraver can cut it."
+    </p>
+    <p>
+      "On each beat, a running machine makes an ordered purchase if it can, or else the foreman's absorb, an ordered melt or a press. "
+      "It does that while you're away too, but not while it's held, waiting or stopped. "
+      "Press and the forecast's rows only ever press."
     </p>
     <shortcuts.Sheet commands={commands.all}/>
     <footer>

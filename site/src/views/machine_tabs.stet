@@ -18,10 +18,17 @@ pub view MachineTabs(children: view()) {
     >
       view label(id) { <Summary id={id}/> }
     </tabs.Tabs>
-    <tabs.Panel id="machines" class="bench">children()</tabs.Panel>
-  } else {
-    children()
   }
+
+  // This is drawn for one machine too, or an order that bought a second would take the focus away.
+  <tabs.Panel
+    id="machines"
+    class="bench"
+    role={if @ids.size > 1 { "tabpanel" } else { none }}
+    tabindex={if @ids.size > 1 { 0 } else { none }}
+  >
+    children()
+  </tabs.Panel>
 }
 
 view Summary(id: Size) {

@@ -1,7 +1,7 @@
 import json
 import test_tabs { BrowserTab, css, open_tab, role, wait }
 import ../clockwork { Works }
-import ../helpers { balance, coins, gems, mint_at, mint_under, open_game, open_running, steps }
+import ../helpers { balance, coins, gems, mint_at, mint_under, open_game, open_running, run, steps }
 import ../orders { Orders }
 
 with test_tabs
@@ -11,7 +11,6 @@ const give_up_at_6 = "Give up at 6 digits, unless the forecast shows the run pay
 
 fn shown(tab: BrowserTab) -> List<Text> { tab.texts(css(".orders li")) }
 fn is_running(tab: BrowserTab) -> Bool { tab.texts(css(".motor")) == ["Hold"] }
-fn run(tab: BrowserTab) -> Text { tab.texts(css(".machine h2")).join("") }
 
 fn fill_in(tab: BrowserTab, entries: [(Str, Str)]) {
   tab.click("Edit orders")

@@ -7,8 +7,10 @@ ul, p { margin: 0; color: var(--muted-foreground); font-size: 0.82rem; overflow-
 ul { padding-inline-start: 1.1rem }
 li { margin: 0 }
 
-/* On a phone, the orders follow the sum. */
+/* It keeps its room while it's empty, so that the forecast below stays still. */
+.next { min-height: 1lh; margin-top: 0.2rem; color: var(--foreground); font-weight: 600 }
+
 @media (max-width: 44rem) {
-  .orders { order: 2 }
+  .next { min-height: 2lh }
   header button { min-height: 2.75rem }
 }

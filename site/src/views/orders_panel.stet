@@ -1,6 +1,7 @@
-// The machine's standing orders, in plain words.
+// The machine's standing orders, in plain words, and what they're about to do.
 import icons { Icon }
 import ../game
+import ../machine { gems_for }
 import ../question { question }
 import ../wording
 import ./orders_dialog { OrdersDialog }
@@ -22,7 +23,23 @@ pub view OrdersPanel() {
       <ul>
         for i, line in wording.orders(game.orders) key i { <li>{line}</li> }
       </ul>
+      <p class="next" role="status">{announcement() else ""}</p>
     }
   </section>
   if @form.is_open { <OrdersDialog on.close={@form.close()}/> }
+}
+
+// Returns none if the next move is a press or the foreman's.
+fn announcement() -> Text? {
+  next = if game.is_running { "Its next move" } else { "Once it runs, its next move" }
+  match game.next_move() {
+    :buy(purchase) => {
+      left = try game.mint.outcome(game.selected, :buy(purchase.ware, purchase.terms))
+      prize =
+        "{wording.brief(left, room: 12)} for {wording.gems(gems_for(left, game.machine.steps + 1))}"
+      "{next} is to buy one {purchase.ware.name}, and strike {prize}."
+    }
+    :melt => "{next} is to melt this run, at {wording.digits(game.balance.length())}."
+    :absorb | :press => none
+  }
 }
