@@ -45,13 +45,13 @@ pub fn mint_under(
   mint
 }
 
-// Several machines that all have this balance, and the fastest flywheel.
-pub fn fast_machines(count: Int, balance: Str) -> Mint {
+// Several machines that all have this balance, and by default just the fastest flywheel.
+pub fn fast_machines(count: Int, balance: Str, levels: Str = `["flywheel", 6]`) -> Mint {
   machines = List.filled_by(
     count,
     id => json.fill(`{"id": ?, "run": 1, "seed": "196", "balance": ?}`, id, balance),
   )
-  saved = `{"workshop": {"levels": [["flywheel", 6]]}, "machines": [` + machines.join(",") + "]}"
+  saved = `{"workshop": {"levels": [` + levels + `]}, "machines": [` + machines.join(",") + "]}"
   json.try_decode<Mint>(saved) else panic("that isn't a possible game")
 }
 

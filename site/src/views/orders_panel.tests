@@ -4,6 +4,7 @@ import ../helpers {
   balance, coins, gems, mint_under, open_game, open_running, press, run, steps, struck,
 }
 import ../orders { Orders }
+import ../workshop
 
 with test_tabs
 
@@ -135,4 +136,14 @@ test "on a phone, a finger can edit the orders, whose button stays still while t
   tab.tap("Save")
   expect next_move(tab) == "Once it runs, its next move is to melt this run, at 21 digits."
   expect not tab.overflows_horizontally(css("html"))
+}
+
+test "a balance of 50,000 digits is pressed or melted as ordered" {
+  set_time_limit(2m)
+  (limit, state) = each((50_000, ("Run 2", 0)), (50_001, ("Run 1", 1)))
+  orders = Orders { absorbers: 99, swappers: 99, machines: 6, limit }
+  levels: List<(workshop.Upgrade, Int)> = [(:spyglass, 4), (:foreman, 1)]
+  tab = open_running(mint_under(orders, balance: "879".repeat(16_666) + "79", levels: levels))
+  wait(3s)
+  expect (run(tab), steps(tab)) == state
 }
