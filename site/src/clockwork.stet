@@ -430,6 +430,10 @@ pub fn Works.run_until(edit self, now: Moment, skipped: Size? = none) -> Tally {
   }
 
   // It never moves ahead of its time.
+  claim before Works.play(works, id, _, _) {
+    works.drives[id].motor is :running(due) and due <= now
+  }
+
   claim before Works.take_beat(works, id, _, _) {
     works.drives[id].motor is :running(due) and due <= now
   }
@@ -564,6 +568,20 @@ fn Works.foreman_absorbs(self, id: Size) -> Bool {
 
 // Makes a running machine's own move, in place of the press that was `due`.
 fn Works.take_beat(edit self, id: Size, due: Moment, now: Moment) -> Tally {
+  proved require @drives[id].motor == :running(due) and due <= now
+
+  // It's the move that was announced, and a melt earns no rest.
+  claim match (old self).own_move(id) {
+    :buy(purchase) =>
+      identical(@mint, (old @mint).played(id, :buy(purchase.ware, purchase.terms)).0)
+    :absorb => identical(@mint, (old @mint).played(id, :absorb).0)
+    :press => identical(@mint, (old @mint).played(id, :press).0)
+    :melt => is_melted(old @mint, id, none, @mint)
+      and @drives[id] == Drive { ..old @drives[id], motor: :running(due + @mint.workshop.beat()) }
+  }
+
+  claim result.melts == Int((old self).own_move(id) == :melt)
+
   move: Move = match @own_move(id) {
     :buy(purchase) => :buy(purchase.ware, purchase.terms)
     :absorb => :absorb

@@ -73,7 +73,10 @@ fn change(make_change: pure fn(edit Works, Size, Moment) fails Refused) {
     works.mint != newest
   }) catch _ {
     cause = if @mint.workshop.has_clerk() { ", by an order or in" } else { " in" }
-    toasts.show("The game has just moved on{cause} another tab, so nothing was done.", kind: :warning)
+    toasts.show(
+      "The game has just moved on{cause} another tab, so nothing was done.",
+      kind: :warning,
+    )
     true
   }
 
@@ -251,7 +254,10 @@ task keep_time {
     }
 
     if tally is some(total) and not @store.value.is_catching_up(now, @paused) {
-      if total.presses >= presses_worth_telling { toasts.show(wording.welcome(total), duration: 10s) }
+      if total.presses >= presses_worth_telling {
+        toasts.show(wording.welcome(total), duration: 10s)
+      }
+
       tally = none
     }
 

@@ -28,6 +28,9 @@ fn starts_below(start: Seed?, limit: Limit?) -> Bool {
 pub fn Orders.is_blank(self) -> Bool { self == Orders {} }
 
 pub fn Orders.wanted(self, ware: Ware) -> Count? {
+  // The claims on ordered purchases go through this, so they wouldn't notice two wares mixed up.
+  claim result == [@absorbers, @swappers, @machines][Int(ware)]
+
   match ware {
     :absorber => @absorbers
     :swapper => @swappers
