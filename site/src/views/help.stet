@@ -59,9 +59,12 @@ pub view Help(on.close) {
       "Hire the Clerk, and each machine takes "
       <strong>"standing orders"</strong>
       ", which are off while blank. "
-      "Buy up to has it buy a ware whenever that leaves a palindrome, until the mint has that many. "
-      "Give up at has it melt a balance of that many digits, unless its forecast shows a palindrome, an ordered purchase or an absorb for its foreman. "
-      "Start from sets the number for its later runs, if your engraver can cut it."
+      <em>"Buy up to"</em>
+      " has it buy a ware whenever that leaves a palindrome, until the mint has that many. "
+      <em>"Give up at"</em>
+      " has it melt a balance of that many digits, unless its forecast shows a palindrome, an ordered purchase or an absorb for its foreman. "
+      <em>"Start from"</em>
+      " sets the number for its later runs, if your engraver can cut it."
     </p>
     <p>
       "On each beat, a running machine makes an ordered purchase if it can, or else the foreman's absorb, an ordered melt or a press. "

@@ -12,5 +12,6 @@ li { margin: 0 }
 
 @media (max-width: 44rem) {
   .next { min-height: 2lh }
+  header { margin-bottom: 0.3rem }
   header button { min-height: 2.75rem }
 }

@@ -4,7 +4,7 @@ import ../helpers {
   balance, coins, gems, mint_under, open_game, open_running, press, run, steps, struck,
 }
 import ../orders { Orders }
-import ../workshop
+import ../workshop { Upgrade }
 
 with test_tabs
 
@@ -142,7 +142,7 @@ test "a balance of 50,000 digits is pressed or melted as ordered" {
   set_time_limit(2m)
   (limit, state) = each((50_000, ("Run 2", 0)), (50_001, ("Run 1", 1)))
   orders = Orders { absorbers: 99, swappers: 99, machines: 6, limit }
-  levels: List<(workshop.Upgrade, Int)> = [(:spyglass, 4), (:foreman, 1)]
+  levels: List<(Upgrade, Int)> = [(:spyglass, 4), (:foreman, 1)]
   tab = open_running(mint_under(orders, balance: "879".repeat(16_666) + "79", levels: levels))
   wait(3s)
   expect (run(tab), steps(tab)) == state
