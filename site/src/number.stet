@@ -132,6 +132,29 @@ pub fn Number.minus(self, amount: Number) -> Number? {
   Number.from_digits(digits)
 }
 
+pub fn Number.is_below(self, other: Number) -> Bool {
+  claim result == (@value() < other.value())
+
+  @minus(other) is none
+}
+
+pub fn Number.plus_one(self) -> Number {
+  claim result.value() == @value() + 1
+
+  var digits = List<Digit>(), carry = 1
+  for i in 0..@length() {
+    invariant digits.size == i and 0 <= carry <= 1
+    invariant worth(digits) + carry * 10.power(i) == @value_below(i) + 1
+
+    column = Int(@digits[i]) + carry
+    carry = if column == 10 { 1 } else { 0 }
+    digits.push(u8(column - 10 * carry))
+  }
+
+  if carry == 1 { digits.push(1) }
+  Number.from_digits(digits)
+}
+
 // Every place beyond the front of a number holds a zero.
 fn Number.digit_at(self, place: Size) -> Digit { @digits.get(place) else 0 }
 

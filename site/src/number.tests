@@ -50,6 +50,21 @@ test "it does so beyond 5,000 digits too" {
   check_subtraction(long, coins("196"))
 }
 
+test "counting and comparing agree with the library's big integers" (a: Number, b: Number) {
+  expect a.plus_one().text() == as_big(a).add(as_big(coins("1"))).decimal()
+  expect a.is_below(b) == (as_big(a).checked_sub(as_big(b)) is none)
+}
+
+test "adding one carries through any number of nines" {
+  expect coins("9".repeat(500)).plus_one() == coins("1" + "0".repeat(500))
+  expect coins("1099").plus_one() == coins("1100")
+}
+
+test "numbers are compared by their values, and not as text" {
+  expect coins("98").is_below(coins("102")) and not coins("102").is_below(coins("98"))
+  expect not coins("89").is_below(coins("89"))
+}
+
 test "a number is saved as its digits, in quotes, and reads back" (n: Number) {
   expect json.encode(n) == "\"{n.text()}\""
   expect json.try_decode<Number>(json.encode(n)) == n

@@ -36,6 +36,16 @@ fn seed_from(start: Int) -> Seed {
   Seed.of(number) else seed_from(start + 1)
 }
 
+// The next number up that a run can start from.
+pub fn seed_after(seed: Seed) -> Seed {
+  claim result.value() > seed.value()
+  claim every other: Seed { not (seed.value() < other.value() < result.value()) }
+
+  var number = seed.plus_one()
+  while number.is_palindrome() { number = number.plus_one() }
+  number
+}
+
 // `presses` is how long it takes to become a palindrome, if that's known.
 pub data Famous { digits: Text, presses: Int? }
 

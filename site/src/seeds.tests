@@ -6,6 +6,18 @@ expect [1, 2, 3, 4, 5, 6].map(run => seed_for(0, run).text())
 
 expect seed_from(9999).text() == "10000"
 
+test "the next number to start from is one more, or two more if that's a palindrome" {
+  (seed, next) = each(
+    ("89", "90"),
+    ("10", "12"),
+    ("98", "100"),
+    ("100", "102"),
+    ("9876543210123456788", "9876543210123456790"),
+    ("9876543210123456799", "9876543210123456800"),
+  )
+  expect seed_after(coins(seed)) == coins(next)
+}
+
 test "every fourth run is stubborn, on every machine" {
   expect look_ahead(seed_for(each(0..4), 5 + 4 * each(0..7)), 100).verdict == :none_within(100)
 }
