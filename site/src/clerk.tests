@@ -1,5 +1,5 @@
 import ./clockwork { Tally, Works }
-import ./helpers { coins, mint_under }
+import ./helpers { coins, counting, mint_under }
 
 // A machine that was told to run at the epoch.
 fn running(mint: Mint) -> Works {
@@ -130,4 +130,15 @@ test "two machines with the same order buy only that many between them" {
   if each(false, true) { watch(edit works, 0s, 1m) }
   _ = works.run_until(Moment.epoch() + 1h)
   expect works.mint.absorbers == 2
+}
+
+test "a machine counts up through its own melts and bonuses" {
+  mint = mint_under(counting("194", "197", limit: 6))
+  expect state(watched(mint, 19.1s)) == (1, "187088", 7, 0)
+  expect state(watched(mint, 19.2s)) == (2, "194", 0, 0)
+  expect struck(watched(mint, 26.3s)) == [] and state(watched(mint, 26.4s)) == (3, "195", 0, 12)
+  expect state(watched(mint, 37.4s)).0 == 3 and state(watched(mint, 37.5s)) == (4, "196", 0, 28)
+  expect state(watched(mint, 58.1s)).0 == 4 and state(watched(mint, 58.2s)) == (5, "197", 0, 28)
+  expect state(watched(mint, 74.9s)).0 == 5 and state(watched(mint, 75s)) == (6, "194", 0, 70)
+  expect struck(watched(mint, 76s)) == [("2992", 12), ("9339", 16), ("881188", 42)]
 }

@@ -3,7 +3,7 @@ import test_tabs { BrowserTab, css, open_blank_tab }
 import ./clockwork { Works }
 import ./mint { Mint }
 import ./number { Number }
-import ./orders { Orders }
+import ./orders { Limit, Orders }
 import ./workshop { Upgrade, Workshop }
 
 pub fn coins(text: Str) -> Number { Number.parse(text) else panic("{text} isn't a number") }
@@ -43,6 +43,11 @@ pub fn mint_under(
   var mint = mint_at(balance, absorbers: absorbers, levels: needed + levels)
   mint.set_orders(0, orders) catch _ { panic("those orders were refused") }
   mint
+}
+
+// Orders to count up through these numbers.
+pub fn counting(start: Str, count_to: Str, limit: Limit? = none) -> Orders {
+  Orders { start: coins(start), count_to: coins(count_to), limit }
 }
 
 // Several machines that all have this balance, and by default just the fastest flywheel.

@@ -33,7 +33,10 @@ pub type Machine {
   pub readonly gems_earned: Count = 0,
   pub readonly last_bonus: Bonus? = none,
   pub readonly orders: Orders = Orders {},
+  // How far the count has got, if the orders have one.
+  pub readonly place: Seed? = none,
 }
+  claim @orders.allows_place(@place)
   // A palindrome is never left standing, unpaid or ready to be paid again.
   claim not @balance.is_palindrome()
   claim every method { pays_once(old self, self) }
@@ -47,6 +50,8 @@ pub type Machine {
   claim every method { @run == old @run or @is_at_start() }
   // Orders stand until they're replaced.
   claim every method except [set_orders] { @orders == old @orders }
+  // A count only moves on when a run ends.
+  claim every method except [set_orders] { @run != old @run or @place == old @place }
 
 pub Machine is Json
 
@@ -62,6 +67,26 @@ pub spec fn pays_once(before: Machine, after: Machine) -> Bool {
 
 pub spec fn Machine.is_at_start(self) -> Bool {
   @steps == 0 and @swaps_used == 0 and @balance == @seed
+}
+
+// The number that the orders give the next run, which is also the one that the page shows.
+pub fn Machine.next_start(self) -> Seed? {
+  claim if @orders.count_to is none { result == @orders.start } else { result == @place }
+
+  // A count never strays outside its two numbers.
+  claim if @orders.count_to is some(last) {
+    @orders.start is some(first)
+      and result is some(next)
+      and first.value() <= next.value() <= last.value()
+  }
+
+  if @place is none { @orders.start } else { @place }
+}
+
+// This run started from the number that was ordered, if any, and a count has moved on one place.
+pub spec fn Machine.has_started_as_ordered(self, was: Machine) -> Bool {
+  (if was.next_start() is some(start) { @balance == start })
+    and @place == was.orders.place_after(was.place)
 }
 
 pub fn Machine.new(id: Count) -> Machine {
@@ -85,7 +110,7 @@ pub fn Machine.step_to(edit self, take balance: Number, cause: Cause) -> Bonus? 
       and @run == old @run + 1
       and @gems_earned == old @gems_earned + bonus.palindrome.length() * bonus.steps
       and @last_bonus == bonus
-      and (if @orders.start is some(start) { @balance == start })
+      and @has_started_as_ordered(old self)
     none => @balance == old balance
       and @run == old @run
       and @steps == old @steps + 1
@@ -113,22 +138,33 @@ pub fn Machine.step_to(edit self, take balance: Number, cause: Cause) -> Bonus? 
 pub fn Machine.restart(edit self, chosen: Seed?) {
   claim @run == old @run + 1 and @gems_earned == old @gems_earned
   claim @last_bonus == old @last_bonus
-  claim if chosen is some(seed) { @balance == seed }
-  claim if chosen is none and @orders.start is some(start) { @balance == start }
+  claim if chosen is some(seed) { @balance == seed and @place == old @place }
+  claim if chosen is none { @has_started_as_ordered(old self) }
 
   @run += 1
-  @seed = chosen else @orders.start else seed_for(@id, @run)
+  @seed = chosen else @next_start() else seed_for(@id, @run)
+  if chosen is none { @place = @orders.place_after(@place) }
   @balance = @seed
   @steps = 0
   @swaps_used = 0
 }
 
+// A count begins again if either of its numbers has changed, and otherwise keeps its place.
 pub spec fn Machine.has_only_taken(self, orders: Orders, was: Machine) -> Bool {
-  self == Machine { ..was, orders }
+  is_same_count = orders.start == was.orders.start and orders.count_to == was.orders.count_to
+  self == Machine {
+    ..was,
+    orders,
+    place: if is_same_count { was.place } else { orders.first_place() },
+  }
 }
 
 pub fn Machine.set_orders(edit self, take orders: Orders) {
   claim @has_only_taken(old orders, old self)
+
+  if orders.start != @orders.start or orders.count_to != @orders.count_to {
+    @place = orders.first_place()
+  }
 
   @orders = orders
 }

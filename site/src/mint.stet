@@ -234,6 +234,7 @@ pub fn Mint.play(edit self, id: Size, move: Move) -> Bonus? {
     after.run == before.run
       and after.steps == before.steps + 1
       and after.swaps_used == before.swaps_used + Int(move is :swap(_, _))
+      and after.place == before.place
       and @ledger == old @ledger
   }
 
@@ -247,7 +248,7 @@ pub fn Mint.play(edit self, id: Size, move: Move) -> Bonus? {
       and (bonus.cause == :swap) == (move is :swap(_, _))
       and after.run == before.run + 1
       and after.is_at_start()
-      and (if before.orders.start is some(start) { after.balance == start })
+      and after.has_started_as_ordered(before)
   }
 
   // It goes at the end of the ledger, which drops its oldest bonus only when it's full.
@@ -309,8 +310,8 @@ pub spec fn is_melted(before: Mint, id: Size, seed: Seed?, after: Mint) -> Bool 
   machine.run == was.run + 1
     and machine.is_at_start()
     and machine.gems_earned == was.gems_earned
-    and (if seed is some(chosen) { machine.balance == chosen })
-    and (if seed is none and was.orders.start is some(start) { machine.balance == start })
+    and (if seed is some(chosen) { machine.balance == chosen and machine.place == was.place })
+    and (if seed is none { machine.has_started_as_ordered(was) })
     and after.machines == before.machines.with_item_at(id, machine)
     and buys_nothing(before, after)
     and after.ledger == before.ledger
@@ -327,9 +328,9 @@ pub fn Mint.melt(edit self, id: Size, seed: Seed?) {
   @machines[id].restart(seed)
 }
 
-// Orders need the Clerk, and a starting number that the machine could be melted down to.
+// Orders need the Clerk, and starting numbers that the machine could be melted down to.
 pub spec fn Mint.can_order(self, id: Size, orders: Orders) -> Bool {
-  @workshop.level(:clerk) > 0 and @can_melt(id, orders.start)
+  @workshop.level(:clerk) > 0 and @can_melt(id, orders.start) and @can_melt(id, orders.count_to)
 }
 
 // One machine has these orders, and nothing else has changed, not even its current run.
@@ -348,6 +349,7 @@ pub fn Mint.set_orders(edit self, id: Size, orders: Orders) {
 
   if id >= @machines.size or not @workshop.has_clerk() { fail Refused {} }
   if orders.start is some(start) and start.length() > @workshop.longest_seed() { fail Refused {} }
+  if orders.count_to is some(last) and last.length() > @workshop.longest_seed() { fail Refused {} }
   @machines[id].set_orders(orders)
 }
 

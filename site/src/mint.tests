@@ -1,4 +1,4 @@
-import ./helpers { coins, mint_at }
+import ./helpers { coins, counting, mint_at }
 
 fn Mint.balance(self, id: Size) -> Text { @machines[id].balance.text() }
 
@@ -93,6 +93,7 @@ test "orders need the Clerk, a machine, and an engraver that can cut their start
   expect mint.set_orders(0, Orders { start: coins("89") }) fails Refused {}
   mint.upgrade(:engraver)
   expect mint.set_orders(0, Orders { start: coins("1997") }) fails Refused {}
+  expect mint.set_orders(0, counting("89", "1997")) fails Refused {}
   expect mint.machines[0].orders == Orders { limit: 6 }
 }
 

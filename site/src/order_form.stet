@@ -1,7 +1,7 @@
 // A machine's orders as a player types them, and what can be wrong with those.
 import ./machine { Count }
 import ./orders { Limit, MachineCount, Orders }
-import ./seeds { SeedProblem, read_digits, read_seed }
+import ./seeds { Seed, SeedProblem, read_digits, read_seed }
 
 pub data Draft {
   absorbers: Text = "",
@@ -9,9 +9,10 @@ pub data Draft {
   machines: Text = "",
   limit: Text = "",
   start: Text = "",
+  count_to: Text = "",
 }
 
-pub type Field = absorbers | swappers | machines | limit | start
+pub type Field = absorbers | swappers | machines | limit | start | count_to
 
 pub type Problem =
   | not_a_count
@@ -20,6 +21,8 @@ pub type Problem =
   | limit_too_low
   | bad_seed(SeedProblem)
   | start_reaches_limit(limit: Int)
+  | count_without_start
+  | count_not_upward
 
 pub data BadEntry { field: Field, problem: Problem }
 
@@ -30,6 +33,7 @@ pub fn Draft.of(orders: Orders) -> Draft {
     machines: count_text(orders.machines),
     limit: count_text(orders.limit),
     start: orders.start?.text() else "",
+    count_to: orders.count_to?.text() else "",
   }
 }
 
@@ -43,15 +47,16 @@ pub fn Draft.read(self, longest_seed: Int) -> Orders {
   swappers = read_count(@swappers, :swappers)
   machines = read_machines(@machines)
   limit = read_limit(@limit)
-  start = read_seed(@start, longest_seed) catch problem {
-    fail BadEntry { field: :start, problem: :bad_seed(problem) }
+  start = read_start(@start, :start, longest_seed, limit)
+  count_to = read_start(@count_to, :count_to, longest_seed, limit)
+  if count_to is some(last) {
+    first = start else fail BadEntry { field: :count_to, problem: :count_without_start }
+    if not first.is_below(last) {
+      fail BadEntry { field: :count_to, problem: :count_not_upward }
+    }
   }
 
-  if start is some(seed) and limit is some(digits) and seed.length() >= digits {
-    fail BadEntry { field: :start, problem: :start_reaches_limit(digits) }
-  }
-
-  Orders { absorbers, swappers, machines, limit, start }
+  Orders { absorbers, swappers, machines, limit, start, count_to }
 }
 
 // Whether a good limit has been typed, and a balance of this length has reached it.
@@ -73,4 +78,16 @@ fn read_machines(typed: Str) -> MachineCount? {
 fn read_limit(typed: Str) -> Limit? {
   count = try read_count(typed, :limit)
   Limit.of(count) else fail BadEntry { field: :limit, problem: :limit_too_low }
+}
+
+fn read_start(typed: Str, field: Field, longest_seed: Int, limit: Limit?) -> Seed? {
+  start = read_seed(typed, longest_seed) catch problem {
+    fail BadEntry { field, problem: :bad_seed(problem) }
+  }
+
+  if start is some(seed) and limit is some(digits) and seed.length() >= digits {
+    fail BadEntry { field, problem: :start_reaches_limit(digits) }
+  }
+
+  start
 }

@@ -1,7 +1,8 @@
-import ./helpers { coins }
+import ./helpers { coins, counting }
 
 expect Draft {}.read(0) == Orders {}
-expect Draft { absorbers: " ", limit: "  ", start: " " }.read(0) == Orders {}
+expect Draft { absorbers: " ", limit: "  ", start: " ", count_to: " " }.read(0) == Orders {}
+expect Draft { start: "98", count_to: "01,000" }.read(4) == counting("98", "1000")
 
 test "each entry goes to its own order" {
   draft = Draft { absorbers: "0", swappers: " 1,000", machines: "6", limit: "06", start: "10,911" }
@@ -26,12 +27,21 @@ test "a bad entry is refused, with its field and its reason" {
     (Draft { start: "121" }, :start, :bad_seed(:palindrome)),
     (Draft { start: "1234567890" }, :start, :bad_seed(:too_long)),
     (Draft { start: "150296", limit: "6" }, :start, :start_reaches_limit(6)),
+    (Draft { count_to: "92" }, :count_to, :count_without_start),
+    (Draft { start: "92", count_to: "89" }, :count_to, :count_not_upward),
+    (Draft { start: "89", count_to: "089" }, :count_to, :count_not_upward),
+    (Draft { start: "102", count_to: "98" }, :count_to, :count_not_upward),
+    (Draft { start: "89", count_to: "9x" }, :count_to, :bad_seed(:not_a_number)),
+    (Draft { start: "89", count_to: "99" }, :count_to, :bad_seed(:palindrome)),
+    (Draft { start: "89", count_to: "1234567890" }, :count_to, :bad_seed(:too_long)),
+    (Draft { start: "89", count_to: "150296", limit: "6" }, :count_to, :start_reaches_limit(6)),
   ]
   for (draft, field, problem) in cases { expect refusal(draft) == BadEntry { field, problem } }
 }
 
 test "a form that's opened and saved leaves the orders as they were" (orders: Orders) {
-  expect Draft.of(orders).read(orders.start?.length() else 0) == orders
+  longest = (orders.count_to else orders.start)?.length() else 0
+  expect Draft.of(orders).read(longest) == orders
 }
 
 test "a limit is reached by a balance that's at least that long, whatever else is typed" {

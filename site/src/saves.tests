@@ -52,6 +52,36 @@ test "a save from before the Clerk still reads, and has no orders" {
   expect json.encode(works) == blank
 }
 
+// The first machine is counting from 89 to 92, and its next run starts from 91.
+fn counting_save() -> Text {
+  saved.replace("\n", "").replace(`"start":"89"}`, `"start":"89","count_to":"92"},"place":"91"`)
+}
+
+test "a count is saved with its place, and a save from before counts has none" {
+  works = json.try_decode<Works>(counting_save()) else panic("the save is unreadable")
+  expect works.mint.machines[0].next_start() == coins("91")
+  expect json.encode(works) == counting_save()
+
+  older = json.try_decode<Works>(saved) else panic("the save is unreadable")
+  expect older.mint.machines[0].orders.count_to is none
+  expect older.mint.machines[0].next_start() == coins("89")
+}
+
+test "a save with an impossible count is refused" {
+  (good, bad) = each(
+    (`"place":"91"`, `"place":"87"`),
+    (`"place":"91"`, `"place":"93"`),
+    (`"92"},"place":"91"`, `"102"},"place":"99"`),
+    (`"92"},"place":"91"`, `"89"},"place":"89"`),
+    (`"count_to":"92"`, `"count_to":"99"`),
+    (`"count_to":"92"`, `"count_to":"12345678"`),
+    (`,"place":"91"`, ""),
+    (`,"count_to":"92"`, ""),
+    (`"start":"89",`, ""),
+  )
+  expect not reads(counting_save().replace(good, bad))
+}
+
 test "a save that breaks a rule is refused" {
   (good, bad) = each(
     (`"balance":"1979"`, `"balance":"1991"`),

@@ -99,5 +99,7 @@ fn explain(problem: Problem, longest_seed: Int) -> Text {
     :bad_seed(found) => wording.seed_problem(found, longest_seed)
     :start_reaches_limit(limit) =>
       "The starting number has to be shorter than the limit of {wording.digits(limit)}."
+    :count_without_start => "A count needs a number to start from."
+    :count_not_upward => "The number to count up to has to be larger than the one to start from."
   }
 }
