@@ -20,6 +20,8 @@ fn nat(text: Str) -> big.Nat {
 
 fn pressed(text: Str) -> Text { nat(text).add(nat(backward(text))).decimal() }
 
+fn plus(text: Str, amount: Int) -> Text { nat(text).add(nat("{amount}")).decimal() }
+
 fn minus(text: Str, amount: Str) -> Text? { nat(text).checked_sub(nat(amount))?.decimal() }
 
 fn swapped(text: Str, a: Size, b: Size) -> Text? {
@@ -91,11 +93,30 @@ data Coin { machine: Int, run: Int, seed: Text, palindrome: Text, gems: Int }
 data Timer { next: Moment? = none, is_held: Bool = false, has_foreman: Bool = true }
 
 // `most` has a number for each ware, in the shop's order.
-data Memo { most: List<Int?> = [none, none, none], limit: Int? = none, start: Text? = none }
+data Memo {
+  most: List<Int?> = [none, none, none],
+  limit: Int? = none,
+  start: Text? = none,
+  count_to: Text? = none,
+}
+
+// Every number that these orders start runs from, in turn.
+fn Memo.starts(self) -> List<Text> {
+  var number = @start else return []
+  var numbers: List<Text> = [number]
+  while @count_to is some(last) and number != last {
+    number = plus(number, 1)
+    if number != backward(number) { numbers.push(number) }
+  }
+
+  numbers
+}
 
 data Model {
   timers: List<Timer> = [Timer {}],
   memos: List<Memo> = [Memo {}],
+  // How many runs each machine has started by order since its count began.
+  counted: List<Int> = [0],
   melted_by_order: Int = 0,
   runs: List<Run>,
   absorbers: Int,
@@ -135,6 +156,17 @@ fn Model.can_engrave(self, seed: Text?) -> Bool {
   (seed?.size else 0) <= [0, 3, 5, 9, 13, 19][@level(:engraver)]
 }
 
+fn Model.next_start(self, id: Size) -> Text? {
+  starts = @memos[id].starts()
+  if starts.is_empty() { none } else { starts[@counted[id] % starts.size] }
+}
+
+fn Model.start_next_run(edit self, id: Size, chosen: Text?) {
+  start = if chosen is none { @next_start(id) } else { chosen }
+  @runs[id] = Run.start(id, @runs[id].number + 1, chosen: start)
+  if chosen is none { @counted[id] += 1 }
+}
+
 // This and the next three return false for a refusal. A machine only rests if it's up to date.
 fn Model.play(edit self, id: Size, move: Move, now: Moment, rest: Duration = 1500ms) -> Bool {
   left = @outcome(id, move) else return false
@@ -147,6 +179,7 @@ fn Model.play(edit self, id: Size, move: Move, now: Moment, rest: Duration = 150
       @runs.push(Run.start(@runs.size, 1))
       @timers.push(Timer { next: now + @beat() })
       @memos.push(Memo {})
+      @counted.push(0)
     }
     :press | :absorb => {}
   }
@@ -160,7 +193,7 @@ fn Model.play(edit self, id: Size, move: Move, now: Moment, rest: Duration = 150
     @struck.push(
       (Coin { machine: id, run: run.number, seed: run.seed, palindrome: left, gems }, move)
     )
-    @runs[id] = Run.start(id, run.number + 1, chosen: @memos[id].start)
+    @start_next_run(id, none)
     if not @timers[id].is_held { @timers[id].next = now + rest + @beat() }
   }
 
@@ -169,8 +202,7 @@ fn Model.play(edit self, id: Size, move: Move, now: Moment, rest: Duration = 150
 
 fn Model.melt(edit self, id: Size, chosen: Text?, now: Moment) -> Bool {
   if not @can_engrave(chosen) { return false }
-  start = if chosen is none { @memos[id].start } else { chosen }
-  @runs[id] = Run.start(id, @runs[id].number + 1, chosen: start)
+  @start_next_run(id, chosen)
   if not @timers[id].is_held { @timers[id].next = now + @beat() }
   true
 }
@@ -185,6 +217,8 @@ fn Model.upgrade(edit self, upgrade: Upgrade) -> Bool {
 
 fn Model.order(edit self, id: Size, memo: Memo) -> Bool {
   if @level(:clerk) == 0 or not @can_engrave(memo.start) { return false }
+  if not @can_engrave(memo.count_to) { return false }
+  if (memo.start, memo.count_to) != (@memos[id].start, @memos[id].count_to) { @counted[id] = 0 }
   @memos[id] = memo
   true
 }
@@ -254,7 +288,8 @@ fn Model.run_until(edit self, now: Moment, stopped: Size?) -> Int {
 }
 
 // With these, a swap can pay at once, a tip can buy a machine, and a few presses can buy anything.
-const chosen_seeds = ["110", "196", "1122", "23456789", "1186060307891929990"]
+// A count from 997 passes two palindromes, and gains a digit.
+const chosen_seeds = ["110", "196", "997", "1122", "23456789", "1186060307891929990"]
 
 type Place = Size where it < 6
 type Presses = Size where it <= 12
@@ -263,8 +298,16 @@ type Choice = Size where it < chosen_seeds.size
 
 type Few = Size where it <= 6
 
-// The limit is `spare` digits above the lowest that's allowed.
-data Request { absorbers: Few?, swappers: Few?, machines: Few?, spare: Few?, start: Choice? }
+// The limit is `spare` digits above the lowest that's allowed, and a count ends `span` above the
+// lowest that's allowed, or just after that if it's a palindrome.
+data Request {
+  absorbers: Few?,
+  swappers: Few?,
+  machines: Few?,
+  spare: Few?,
+  start: Choice?,
+  span: Few?,
+}
 
 type Step =
   | press
@@ -328,14 +371,23 @@ fn Game.wait(edit self, tenths: Tenths, stopped: Size? = none) {
 
 fn Game.order(edit self, id: Size, request: Request) {
   start: Text? = request.start.map(choice => chosen_seeds[choice])
-  limit = request.spare.map(spare => max(6, (start?.size else 0) + 1) + spare)
-  memo = Memo { most: [request.absorbers, request.swappers, request.machines], limit, start }
+  count_to: Text? = if start is some(first) and request.span is some(span) {
+    last = plus(first, 1 + span)
+    if last == backward(last) { plus(last, 1) } else { last }
+  } else {
+    none
+  }
+
+  limit = request.spare.map(spare => max(6, ((count_to else start)?.size else 0) + 1) + spare)
+  most: List<Int?> = [request.absorbers, request.swappers, request.machines]
+  memo = Memo { most, limit, start, count_to }
   orders = Orders {
     absorbers: request.absorbers,
     swappers: request.swappers,
     machines: request.machines,
     limit,
     start: start.map(text => coins(text)),
+    count_to: count_to.map(text => coins(text)),
   }
 
   if @model.order(id, memo) {
@@ -436,8 +488,10 @@ fn Game.compare(self) {
     most: [machine.orders.absorbers, machine.orders.swappers, machine.orders.machines],
     limit: machine.orders.limit,
     start: machine.orders.start?.text(),
+    count_to: machine.orders.count_to?.text(),
   })
 
+  for id, machine in mint.machines { expect machine.next_start()?.text() == model.next_start(id) }
   for ware in Ware.all { expect mint.price(ware)?.text() == model.price(ware) }
   for upgrade in Upgrade.all { expect mint.workshop.level(upgrade) == model.level(upgrade) }
 
@@ -512,6 +566,7 @@ fn any_request(edit dice: random.Rng) -> Request {
     machines: some_few(edit dice),
     spare: some_few(edit dice),
     start: Choice.of(dice.below(2 * chosen_seeds.size)),
+    span: some_few(edit dice),
   }
 }
 
@@ -540,6 +595,40 @@ test "long games under orders agree with the model, and buy every ware and melt"
   }
 
   expect bought.all(count => count > 20) and melts > 200
+}
+
+// There are only four counts here, so new orders often have the same one as the last.
+test "long games of counting agree with the model, and both keep a place and go round" {
+  var places_kept = 0, laps = 0
+  for seed in 0..8 {
+    var game = Game("23456789", 1, 700), dice = random.new(u64(seed))
+    for step in [Step.upgrade(:clerk), :upgrade(:engraver), :buy(:machine, :price), :start] {
+      game.take_step(0, step)
+    }
+
+    for _ in 0..400 {
+      step: Step = match dice.below(12) {
+        0 => :order(Request {
+          ..any_request(edit dice),
+          start: Choice(2 * dice.below(2)),
+          span: Few(4 * dice.below(2)),
+        })
+        1..=3 => any_step(edit dice)
+        4..=6 => :melt
+        else => :wait(dice.below(101))
+      }
+
+      id = dice.below(game.model.runs.size)
+      memo = copy game.model.memos[id]
+      game.take_step(u8(id), step)
+      if memo.count_to is none or game.model.counted[id] == 0 { continue }
+      is_at_first = game.model.next_start(id) == memo.start
+      if game.model.memos[id] != memo and not is_at_first { places_kept += 1 }
+      if step == :melt and is_at_first { laps += 1 }
+    }
+  }
+
+  expect places_kept > 10 and laps > 50
 }
 
 test "the dearest prices are the model's too" {
