@@ -48,7 +48,10 @@ pub fn Orders.wanted(self, ware: Ware) -> Count? {
 // A count's place is the number that the next run starts from. Orders that don't count have none.
 pub fn Orders.allows_place(self, place: Seed?) -> Bool {
   last = @count_to else return place is none
-  @start is some(first) and place is some(seed) and not seed.is_below(first) and not last.is_below(seed)
+  @start is some(first)
+    and place is some(seed)
+    and not seed.is_below(first)
+    and not last.is_below(seed)
 }
 
 pub fn Orders.first_place(self) -> Seed? {

@@ -63,7 +63,13 @@ pub fn orders(given: Orders) -> List<Text> {
     lines.push("Give up at {digits(limit)}, unless the forecast shows the run paying without you.")
   }
 
-  if given.start is some(start) { lines.push("Start every later run from {start}.") }
+  if given.start is some(start) {
+    lines.push(match given.count_to {
+      some(last) => "Count later runs up from {start} to {last}, passing over palindromes, and then go round again."
+      none => "Start every later run from {start}."
+    })
+  }
+
   lines
 }
 

@@ -46,7 +46,7 @@ view MeltDialog(on.close) {
             inputmode="numeric"
             autocomplete="off"
             placeholder={
-              if game.orders.start is some(start) {
+              if game.machine.next_start() is some(start) {
                 "{start}, as ordered"
               } else {
                 "The mint's choice"

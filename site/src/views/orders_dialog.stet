@@ -49,11 +49,15 @@ pub view OrdersDialog(on.close) {
         </small>
       </div>
       <div>
-        <Entry field={:start} label="Start from" typed={edit @draft.start} bad={@bad}/>
-        <Refusal fields={[:start]} bad={@bad}/>
+        <div class="starts">
+          <Entry field={:start} label="Start from" typed={edit @draft.start} bad={@bad}/>
+          <Entry field={:count_to} label="Count up to" typed={edit @draft.count_to} bad={@bad}/>
+        </div>
+        <Refusal fields={[:start, :count_to]} bad={@bad}/>
         <small>
           if @longest > 0 {
-            "Every later run starts here. Your engraver cuts {wording.digits(@longest)}."
+            "Later runs start from the first number. With a second, they count up to it and go round again. "
+            "Your engraver cuts {wording.digits(@longest)}."
           } else {
             "This order needs the engraver, from the workshop."
           }

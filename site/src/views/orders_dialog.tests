@@ -1,7 +1,10 @@
 import json
 import test_tabs { BrowserTab, css, open_tab, role, wait }
 import ../clockwork { Works }
-import ../helpers { balance, coins, gems, mint_at, mint_under, open_game, open_running, run, steps }
+import ../helpers {
+  balance, coins, counting, fast_machines, gems, mint_at, mint_under, open_game, open_running, run,
+  steps,
+}
 import ../orders { Orders }
 
 with test_tabs
@@ -24,7 +27,7 @@ test "a machine has orders once the Clerk is hired, and they're blank at first" 
   expect gems(tab) == "0 gems"
   expect tab.is_visible("This machine has none, so it only buys or melts when you do.")
   tab.click("Edit orders")
-  for field in ["Absorbers", "Swappers", "Machines", limit, "Start from"] {
+  for field in ["Absorbers", "Swappers", "Machines", limit, "Start from", "Count up to"] {
     expect tab.value(field) == ""
   }
 
@@ -180,4 +183,167 @@ test "a limit isn't saved over a balance that the form hadn't warned of" {
   tab.store(:local, "mint", grown, is_heard: false)
   tab.click("Save")
   expect shown(tab) == [] and tab.count(css(".toast"), showing: "nothing was done") == 1
+}
+
+fn count(start: Str, count_to: Str) -> List<(Str, Str)> {
+  [("Start from", start), ("Count up to", count_to)]
+}
+
+fn save(tab: BrowserTab, entries: [(Str, Str)]) {
+  fill_in(tab, entries)
+  tab.click("Save")
+}
+
+fn counts(start: Str, count_to: Str, next: Str) -> List<Text> {
+  [
+    "Count later runs up from {start} to {count_to}, passing over palindromes, and then go round again.",
+    "The next run starts from {next}.",
+  ]
+}
+
+// Melts with nothing typed, and expects the number that the question showed.
+fn melt(tab: BrowserTab) -> Text {
+  tab.click("Melt down")
+  offered = tab.attribute("Start the next run from", "placeholder")
+  tab.click("Melt it")
+  expect offered == "{balance(tab)}, as ordered"
+  balance(tab)
+}
+
+fn melts(tab: BrowserTab, times: Int) -> List<Text> { List.filled_by(times, _ => melt(tab)) }
+
+fn open_engraver(level: Int) -> BrowserTab {
+  open_game(mint_under(Orders {}, levels: [(:engraver, level)]))
+}
+
+test "a count starts each run from the number that it shows, and goes round" {
+  tab = open_engraver(1)
+  save(tab, count("89", "92"))
+  expect (run(tab), balance(tab)) == ("Run 1", "196")
+  for i, next in ["89", "90", "91", "92", "89"] {
+    expect shown(tab) == counts("89", "92", next)
+    expect melt(tab) == next and run(tab) == "Run {i + 2}"
+  }
+
+  expect (gems(tab), shown(tab)) == ("0 gems", counts("89", "92", "90"))
+}
+
+test "a count never shows a palindrome as its next number" {
+  tab = open_engraver(1)
+  save(tab, count("98", "102"))
+  for next in ["98", "100", "102", "98"] {
+    expect shown(tab) == counts("98", "102", next) and melt(tab) == next
+  }
+
+  expect gems(tab) == "0 gems"
+}
+
+test "a count keeps its place through a typed number and a reload, and tabs share it" {
+  tab = open_engraver(1)
+  save(tab, count("89", "92"))
+  expect (melt(tab), run(tab)) == ("89", "Run 2")
+  tab.click("Melt down")
+  tab.type("Start the next run from", "879")
+  tab.click("Melt it")
+  expect (balance(tab), run(tab)) == ("879", "Run 3")
+  tab.reload()
+  expect (melt(tab), run(tab)) == ("90", "Run 4")
+  other = open_tab("/")
+  expect (melt(other), run(other)) == ("91", "Run 5")
+  wait(100ms)
+  for page in [tab, other] { expect shown(page) == counts("89", "92", "92") }
+}
+
+test "a melt is refused if the count has begun again since its number was shown" {
+  var mint = mint_under(counting("89", "92"))
+  mint.melt(0, none)
+  tab = open_game(mint)
+  tab.click("Melt down")
+
+  // Another tab changes the orders and changes them back, so only the count's place differs.
+  for last in ["93", "92"] { mint.set_orders(0, counting("89", last)) }
+  tab.store(:local, "mint", json.encode(Works.of(mint)), is_heard: false)
+  tab.click("Melt it")
+  expect run(tab) == "Run 2" and tab.count(css(".toast"), showing: "nothing was done") == 1
+}
+
+test "saving begins the count again only if one of its numbers has changed" {
+  tab = open_engraver(1)
+  save(tab, count("89", "92"))
+  expect melts(tab, 2) == ["89", "90"] and run(tab) == "Run 3"
+  save(tab, [(limit, "12")])
+  expect (melt(tab), run(tab)) == ("91", "Run 4")
+  save(tab, [("Count up to", "93")])
+  expect balance(tab) == "91" and melts(tab, 2) == ["89", "90"]
+  save(tab, [("Count up to", "")])
+  expect shown(tab)[1..] == ["Start every later run from 89."] and melts(tab, 2) == ["89", "89"]
+}
+
+test "a bad count is refused with its reason, and the old one keeps its place" {
+  tab = open_engraver(3)
+  save(tab, count("89", "92"))
+  _ = melt(tab)
+  before = tab.stored(:local, "mint")
+  not_larger = "The number to count up to has to be larger than the one to start from."
+  for (start, count_to, give_up, reason) in [
+    ("", "92", "", "A count needs a number to start from."),
+    ("92", "89", "", not_larger),
+    ("89", "89", "", not_larger),
+    ("89", "9x", "", "Use only the digits 0 to 9."),
+    ("89", "99", "", "That's a palindrome already. A run has to earn one."),
+    ("89", "1234567890", "", "Your engraver can cut 9 digits at most."),
+    ("150296", "1502960", "7", "The starting number has to be shorter than the limit of 7 digits."),
+  ] {
+    save(tab, count(start, count_to) + [(limit, give_up)])
+    expect tab.texts(role(:alert)) == [reason]
+    expect tab.is_focused("Count up to") and tab.attribute("Count up to", "aria-invalid") == "true"
+    tab.click("Cancel")
+    expect shown(tab) == counts("89", "92", "90") and tab.stored(:local, "mint") == before
+  }
+
+  expect melt(tab) == "90"
+}
+
+test "each machine has its own count, which is set in its own form" {
+  tab = open_game(fast_machines(2, "196", levels: `["clerk", 1], ["engraver", 1]`))
+  tab.press("n")
+  save(tab, count("192", "198"))
+  expect shown(tab) == counts("192", "198", "192")
+  tab.press("n")
+  expect shown(tab) == []
+  tab.click("Edit orders")
+  expect (tab.value("Start from"), tab.value("Count up to")) == ("", "")
+  tab.click("Cancel")
+  save(tab, count("89", "92"))
+  for (machine, start) in [(2, "192"), (1, "89"), (2, "193"), (1, "90")] {
+    tab.click(css("[role=tab] .name", text: "Machine {machine}"))
+    expect melt(tab) == start
+  }
+}
+
+test "a count can be ordered by keyboard" {
+  tab = open_engraver(1)
+  tab.press_in("Edit orders", "enter")
+  tab.type("Start from", "89")
+  tab.press("tab")
+  expect tab.is_focused("Count up to")
+  for key in ["9", "2", "enter"] { tab.press(key) }
+  expect shown(tab) == counts("89", "92", "89") and tab.is_focused("Edit orders")
+}
+
+test "a count of 19 digits is exact, and a phone shows every digit" {
+  (first, middle, last) = ("9876543210123456799", "9876543210123456800", "9876543210123456801")
+  tab = open_game(mint_under(Orders {}, levels: [(:engraver, 5)]), has_touch_screen: true)
+  tab.resize(390, 800)
+  fill_in(tab, count(first, last))
+  for part in ["dialog", "#order-start", "#order-count_to"] {
+    expect not tab.overflows_horizontally(css(part))
+  }
+
+  tab.tap("Save")
+  for next in [first, middle, last, first] {
+    expect shown(tab) == counts(first, last, next)
+    for part in ["html", ".orders"] { expect not tab.overflows_horizontally(css(part)) }
+    expect melt(tab) == next
+  }
 }

@@ -22,6 +22,9 @@ pub view OrdersPanel() {
     } else {
       <ul>
         for i, line in wording.orders(game.orders) key i { <li>{line}</li> }
+        if game.orders.count_to is not none and game.machine.next_start() is some(start) {
+          <li>"The next run starts from {start}."</li>
+        }
       </ul>
       <p class="next" role="status">{announcement() else ""}</p>
     }
