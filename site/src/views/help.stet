@@ -64,7 +64,10 @@ pub view Help(on.close) {
       <em>"Give up at"</em>
       " has it melt a balance of that many digits, unless its forecast shows a palindrome, an ordered purchase or an absorb for its foreman. "
       <em>"Start from"</em>
-      " sets the number for its later runs, if your engraver can cut it."
+      " sets the number for its later runs, if your engraver can cut it. Add "
+      <em>"Count up to"</em>
+      ", and each run starts from the next number up that isn't a palindrome, going round again after the last. "
+      "Changing either number begins the count again, and typing one for a melt leaves it in its place."
     </p>
     <p>
       "On each beat, a running machine makes an ordered purchase if it can, or else the foreman's absorb, an ordered melt or a press. "

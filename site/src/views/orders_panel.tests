@@ -1,7 +1,7 @@
 // What a machine does under its orders, as the page shows it.
 import test_tabs { BrowserTab, css, open_tab, wait }
 import ../helpers {
-  balance, coins, gems, mint_under, open_game, open_running, press, run, steps, struck,
+  balance, coins, counting, gems, mint_under, open_game, open_running, press, run, steps, struck,
 }
 import ../orders { Orders }
 import ../workshop { Upgrade }
@@ -9,6 +9,7 @@ import ../workshop { Upgrade }
 with test_tabs
 
 fn next_move(tab: BrowserTab) -> Text { tab.texts(css(".orders .next")).join("") }
+fn next_run(tab: BrowserTab) -> Text { tab.texts(css(".orders li:last-child")).join("") }
 fn owned(tab: BrowserTab) -> List<Text> { tab.texts(css(".owned")) }
 
 test "the machine says that it will melt next, and then does" {
@@ -105,6 +106,30 @@ test "two tabs don't buy twice or melt twice" {
     expect (run(tab), balance(tab), gems(tab), owned(tab)[0])
       == ("Run 3", "887", "2 gems", "1 owned")
   }
+}
+
+test "a running machine counts up and goes round, and a second tab doesn't count twice" {
+  var tabs: List<BrowserTab> = [open_running(mint_under(counting("194", "197", limit: 6)))]
+  if each(false, true) { tabs.push(open_tab("/")) }
+  wait(76s)
+  for tab in tabs {
+    expect (run(tab), balance(tab), steps(tab), gems(tab)) == ("Run 6", "194", 0, "70 gems")
+    expect struck(tab) == ["881188", "9339", "2992"]
+    expect next_run(tab) == "The next run starts from 195."
+  }
+}
+
+test "a count goes on while the page is closed" {
+  open_running(mint_under(counting("192", "198", limit: 12))).close()
+  wait(1h)
+  tab = open_tab("/")
+  wait(500ms)
+  expect (run(tab), balance(tab), gems(tab)) == ("Run 39", "685", "859 gems")
+  expect tab.texts(css(".facts")) == ["From 194 · 1 step · 3 digits"]
+  expect next_run(tab) == "The next run starts from 195."
+  expect tab.is_visible(
+    "While you were away, the mint made 300 moves and paid 859 gems. It melted 6 runs."
+  )
 }
 
 test "a finger doesn't pay a price that another machine's order has raised under it" {
