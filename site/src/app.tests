@@ -1,5 +1,7 @@
 import test_tabs { BrowserTab, becomes_true, css, open_tab, role, wait }
-import ./helpers { balance, counting, fast_machines, gems, mint_at, open_game, open_running, press, row }
+import ./helpers {
+  balance, counting, fast_machines, gems, mint_at, open_game, open_running, press, row,
+}
 import ./orders { Orders }
 import ./workshop { Upgrade }
 

@@ -404,9 +404,8 @@ fn Drive.is_due(self, now: Moment) -> Bool {
 pub fn Works.run_until(edit self, now: Moment, skipped: Size? = none) -> Tally {
   // Nothing is bought or melted behind the player's back, and what's done is reported truly.
   claim buys_only_as_ordered(old @mint, @mint) and is_tally_true(old @mint, @mint, result)
-  claim if every machine in old @mint.machines { machine.orders == Orders {} } {
-    buys_nothing(old @mint, @mint) and Mint.melt never called
-  }
+  spec has_no_orders = every machine in old @mint.machines { machine.orders == Orders {} }
+  claim if has_no_orders { buys_nothing(old @mint, @mint) and Mint.melt never called }
 
   // A machine only presses, absorbs by its foreman, or makes a purchase that its own orders ask for
   // and that pays.
@@ -447,6 +446,7 @@ pub fn Works.run_until(edit self, now: Moment, skipped: Size? = none) -> Tally {
   for id in 0..@mint.machines.size {
     invariant buys_only_as_ordered(old @mint, @mint) and keeps_holds(old self, self)
     invariant is_tally_true(old @mint, @mint, tally)
+    invariant if has_no_orders { Mint.melt never called }
 
     // The machines are taken in order, so none from this one on has moved yet.
     invariant only_due_have_moved(old self, self, id, now, skipped)
@@ -462,6 +462,7 @@ pub fn Works.run_until(edit self, now: Moment, skipped: Size? = none) -> Tally {
       // As in the outer loop, but this machine may have moved too.
       invariant buys_only_as_ordered(old @mint, @mint) and keeps_holds(old self, self)
       invariant is_tally_true(old @mint, @mint, tally)
+      invariant if has_no_orders { Mint.melt never called }
       invariant only_due_have_moved(old self, self, id + 1, now, skipped)
 
       // This machine has been pressed only if it was due, and if it was, it will be.

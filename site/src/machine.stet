@@ -1,6 +1,6 @@
 // One machine, and the run that it's on. This is the only place where gems are made.
 import json { Json }
-import ./number { Number }
+import ./number { Number, shorter_is_less }
 import ./orders { Orders }
 import ./seeds { Seed, seed_for }
 
@@ -80,6 +80,14 @@ pub fn Machine.next_start(self) -> Seed? {
       and first.value() <= next.value() <= last.value()
   }
 
+  // Nor does it start a run that's too long for the engraver that cut it, or that's at its limit.
+  claim if result is some(next) and @orders.count_to is some(last) {
+    next.length() <= last.length()
+  }
+
+  claim if result is some(next) and @orders.limit is some(limit) { next.length() < limit }
+
+  proof if @place is some(next) and @orders.count_to is some(last) { shorter_is_less(last, next) }
   if @place is none { @orders.start } else { @place }
 }
 
@@ -155,7 +163,13 @@ pub spec fn Machine.has_only_taken(self, orders: Orders, was: Machine) -> Bool {
   self == Machine {
     ..was,
     orders,
-    place: if is_same_count { was.place } else { orders.first_place() },
+    place: if orders.count_to is none {
+      none
+    } else if is_same_count {
+      was.place
+    } else {
+      orders.start
+    },
   }
 }
 

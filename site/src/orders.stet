@@ -1,5 +1,6 @@
 // A machine's standing orders, which the Clerk takes.
 import ./machine { Count }
+import ./number { one_spelling }
 import ./seeds { Seed, seed_after }
 import ./shop { Ware, max_machines }
 
@@ -55,8 +56,6 @@ pub fn Orders.allows_place(self, place: Seed?) -> Bool {
 }
 
 pub fn Orders.first_place(self) -> Seed? {
-  claim result == (if @count_to is none { none } else { @start })
-
   if @count_to is none { none } else { @start }
 }
 
@@ -65,12 +64,13 @@ pub fn Orders.place_after(self, place: Seed?) -> Seed? {
   proved require @allows_place(place)
 
   claim @allows_place(result)
-  claim if place == @count_to { result == @first_place() }
+  claim if place is not none and place == @count_to { result == @start }
   claim if place != @count_to and place is some(seed) {
     result is some(next)
       and next.value() > seed.value()
       and every other: Seed { not (seed.value() < other.value() < next.value()) }
   }
 
+  proof if place is some(seed) and @count_to is some(last) { one_spelling(seed, last) }
   if place == @count_to { @first_place() } else { seed_after(try place) }
 }

@@ -1,7 +1,7 @@
 // The numbers that runs start from.
 import random
 import ./forecast { look_ahead }
-import ./number { Number }
+import ./number { Number, one_spelling }
 
 // A run can't start on a palindrome, or its bonus would be for nothing.
 pub type Seed = Number where not it.is_palindrome()
@@ -42,7 +42,14 @@ pub fn seed_after(seed: Seed) -> Seed {
   claim every other: Seed { not (seed.value() < other.value() < result.value()) }
 
   var number = seed.plus_one()
-  while number.is_palindrome() { number = number.plus_one() }
+  while number.is_palindrome() {
+    invariant number.value() > seed.value()
+    invariant every other: Seed { not (seed.value() < other.value() < number.value()) }
+
+    prove every other: Seed { other.value() != number.value() } by { one_spelling(other, number) }
+    number = number.plus_one()
+  }
+
   number
 }
 
