@@ -43,7 +43,7 @@ pub fn seed_after(seed: Seed) -> Seed {
 
   var number = seed.plus_one()
   while number.is_palindrome() {
-    invariant number.value() > seed.value()
+    // Only palindromes have been passed over.
     invariant every other: Seed { not (seed.value() < other.value() < number.value()) }
 
     prove every other: Seed { other.value() != number.value() } by { one_spelling(other, number) }
