@@ -69,7 +69,7 @@ These are proved for every input by `stet prove`. A proof says nothing of a call
 - Paying a ware's price takes exactly that much, and a ware that's in stock is only refused to someone who has less. No ware is free, and only machines sell out, at six.
 - With a tip, that ware's price, the tip and what's left add up to the old balance. The tip reaches the nearest palindrome, and is offered just when it's needed and short enough.
 - An absorb leaves the sum without its carries, which is a palindrome. It's allowed just when something carries, there's an absorber for each carry, and the ends don't add up to 10.
-- A swap exchanges the two chosen digits and no others. It's allowed just when they differ, no zero comes to the front, and the run has a swapper left.
+- A swap exchanges the two chosen digits and no others. It's allowed just when they differ, no zero comes to the front, and the run has a swapper left. The page only offers the outer 64 digits.
 - A number's text has all of its digits, in order, and reads back as the same number. Shortened, it's the two ends of that text.
 
 **A bonus is paid once per run, and only for a true palindrome** (machine.stet, mint.stet).
@@ -87,38 +87,40 @@ These are proved for every input by `stet prove`. A proof says nothing of a call
 **The forecast reports the first palindrome in its range, and never says that none will come** (forecast.stet, clockwork.stet).
 - Its stages are the balances that pressing leads to, it passes over no palindrome, and it only stops short because it has found one.
 - Otherwise it says how many presses it looked at. Its type has no way to say "never".
-- Pressing ahead to a stage reaches that balance and holds, or if it's a palindrome, pays for it and stops.
+- Pressing ahead to a stage reaches that balance and holds, or if it's a palindrome, pays for it and leaves the next run at its start.
 
 **A machine buys or melts only as its own orders say** (clerk.stet, clockwork.stet, mint.stet).
 - Left alone, a machine only presses, absorbs if its foreman is hired and switched on, or buys or melts by its own orders. If no machine has orders, nothing is bought or melted. None of them spends a gem.
 - Every ordered purchase leaves a palindrome, and so pays a bonus. It's only made while the mint owns fewer than that order's number, and it's the first such ware in the shop.
 - An order only melts a balance that has reached its limit, and never one whose forecast has a palindrome, an ordered purchase, or an absorb with its foreman hired and on.
-- A machine's own move is the first that applies of an ordered purchase, the foreman's absorb, an ordered melt and a press. A melt takes just one beat. A new machine starts running, with no orders and no presses owed.
+- The move for a beat is an ordered purchase if there is one, or else the foreman's absorb, an ordered melt or a press, in that order. A melt takes just one beat. That a running machine really makes this move on every beat, and that the foreman ever takes his chance, are only tested.
+- A new machine starts running, with no orders and no presses owed.
 - After a bonus or a melt, the next run starts from the ordered number, unless you chose another for that melt.
-- Saving orders is allowed just when the Clerk is hired and their starting numbers fit the engraver. It changes nothing else but the count's place, not even the current run or the motor, and nothing else changes a machine's orders, short of erasing the game.
-- The tally of the gems that were paid and the wares that were bought is true. Its count of melts is only tested.
+- Orders with no bad entry are accepted just when the Clerk is hired and their starting numbers fit the engraver. Saving them may begin the count again, but leaves the current run alone, and neither starts nor holds the machine. Nothing else changes a machine's orders, short of erasing the game.
+- Each batch of a machine's own moves truly reports the gems that it paid and the wares that it bought. Adding those up for the welcome, and the welcome's counts of moves and melts, are only tested.
 
 **A count starts each run from its next number, and stays within your two** (orders.stet, seeds.stet, machine.stet, mint.stet).
-- A counting machine always has a next number, from "Start from" to "Count up to". It's no longer than the second, and shorter than any limit. That the page shows this number is only tested.
+- A counting machine always has a next number, from "Start from" to "Count up to". It has no more digits than "Count up to", and fewer than "Give up at". That the page shows this number is only tested.
 - A bonus, or a melt with nothing typed, starts the next run from that number. The count then moves up to the next that isn't a palindrome, or from "Count up to" back to "Start from".
 - A step that doesn't pay, a melt with a number typed and another machine's move all leave the count in its place. Saving orders begins it again just if either number has changed.
-- With "Count up to" blank, the ordered number is always "Start from", or there's none if that's blank too.
+- With "Count up to" blank, the orders always give "Start from" as the next number, or give none if that's blank too.
 
-**The page's moves keep those rules** (clockwork.stet, app.stet). The page can't write a game's fields, and makes every move through `Works`.
-- Its `play` and `upgrade` do just what the mint's do, and its `melt` has the same claims. Starting, holding, waiting, and beginning or giving up a choice change no coin, gem or swap.
-- Catching up doesn't touch a machine that it's told to skip, for a finger or a choice. It makes a move whenever some other machine is due, and touches none that isn't. A machine that you've held stays held until you run it.
+**The page's moves keep those rules** (clockwork.stet, app.stet). The page can only change a game through the proved moves.
+- A move, a melt or an upgrade on the page follows the rules above. Starting, holding, waiting, and beginning or giving up a choice change no coin, gem or swap.
+- The clock never moves a machine before it's due, or one that the page has told it to skip, for a finger or a choice. A machine that you've held stays held until you run it.
 - Hold holds a machine, Run runs it, and only the foreman's switch turns him on or off. None of those, nor a move or a melt, starts or stops another machine that you already had.
-- Once a machine is told to wait for the pointer, it has no press due for three seconds. Making a wait longer leaves its stored presses as they were.
-- Waiting, and beginning or giving up a choice, neither start a machine nor leave one held. If nothing has changed its motor since the choice began, giving up puts its next press a beat away, or at the end of a wait, and stores no presses.
-- If a tab's game passes the check against the newest save, each move leaves the same balance in both, and each upgrade has the same cost and effect. A tab that's up to date always passes.
-- No code that's passed to `change` takes back a purchase, or brings back a run that has ended.
+- Telling a machine to wait for the pointer sets its next press at least three seconds away. Making a wait longer leaves its stored presses as they were.
+- Waiting, and beginning or giving up a choice, neither start a machine nor leave one held. Giving up a choice sets the next press a beat away, or at the end of a wait, and stores no presses, unless the machine has moved, or been run or held, since the choice began.
+- A move or an upgrade is checked against the newest save, which another tab may have changed. If it passes, it leaves the balance, or has the cost and effect, that it would have in the game on show. A tab that's up to date always passes. That the check also stops a melt or a change of orders that's out of date is only tested.
+- No control but Erase takes back a purchase, or brings back a run that has ended.
 - No move or melt leaves a balance longer than the record for the longest, unless the save began that way.
-- The page only calls `erase` after a yes to its question. Nothing writes the saved game but that, `change` and the task that keeps time.
+- The game is only erased after you say yes. Nothing writes the save but that, your controls and the clock.
 
 ### Where the proofs stop
-- At the views. No claim says what's drawn, or that a handler passes the right machine, move and time to `Works`. It's only tested that `change` calls `check_change`, which the claims on another tab's saves and on passed code depend on.
+- At the views. No claim says what's drawn, or that a handler passes the right machine, move and time to `Works`. It's only tested that the page checks each change against the newest save (`check_change`), which the rules on other tabs and on taking back a purchase depend on.
 - At the figures. The claims take each price, each upgrade's cost and effect, and the mint's starting numbers after the first from the code that lists them. They don't say which effect is put to which use, apart from the engraver's, the foreman's and the Clerk's.
-- At JSON. A number's text is proved to read back, but a whole save isn't.
+- At time. No claim says that a machine keeps up with its beat, or how soon it makes its stored presses.
+- At the save. A number's text is proved to read back, but a whole save isn't. If one can't be read, the page says so and starts a new game.
 - The claims about the page rest on Stet's experimental model of one.
 
 ### What's only tested
