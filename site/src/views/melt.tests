@@ -1,5 +1,6 @@
 import test_tabs { css, open_tab, role, wait }
-import ../helpers { balance, gems, mint_at, open_game, press }
+import ../helpers { balance, gems, mint_at, mint_under, open_game, press, run }
+import ../orders { Orders }
 
 with test_tabs
 
@@ -59,4 +60,27 @@ test "the famous numbers that fit the engraver can be picked" {
   tab.click(css(".famous strong", text: "89"))
   tab.click("Melt it")
   expect balance(tab) == "89"
+}
+
+fn warning(limit: Int) -> Text {
+  "This machine gives up at {limit} digits, so it can melt this number on its first beat, unplayed."
+}
+
+test "the question warns of a number that the machine would give up on, and still melts to it" {
+  is_running = each(true, false)
+  tab = open_game(mint_under(Orders { limit: 6 }, levels: [(:engraver, 3)]))
+  if is_running { tab.click("Run") }
+  tab.click("Melt down")
+  expect tab.texts(role(:alert)) == []
+  tab.type(field, "1234567")
+  expect tab.texts(role(:alert)) == [warning(6)]
+  tab.click(css(".famous strong", text: "10911"))
+  expect tab.texts(role(:alert)) == []
+  tab.click(css(".famous strong", text: "150296"))
+  expect tab.texts(role(:alert)) == [warning(6)]
+  tab.click("Melt it")
+  wait(2300ms)
+  expect (run(tab), balance(tab)) == ("Run 2", "150296")
+  wait(200ms)
+  expect run(tab) == (if is_running { "Run 3" } else { "Run 2" })
 }
