@@ -1,6 +1,6 @@
 import test_tabs { css, open_tab, role, wait }
-import ../helpers { balance, gems, mint_at, mint_under, open_game, press, run }
-import ../orders { Orders }
+import ../helpers { balance, gems, mint_at, mint_under, open_game, open_running, press, run }
+import ../orders { Limit, Orders }
 
 with test_tabs
 
@@ -83,4 +83,27 @@ test "the question warns of a number that the machine would give up on, and stil
   expect (run(tab), balance(tab)) == ("Run 2", "150296")
   wait(200ms)
   expect run(tab) == (if is_running { "Run 3" } else { "Run 2" })
+}
+
+test "no number that's typed is melted unplayed without a warning, and a shorter one gets none" {
+  limit: Limit? = each(none, some(6), some(7), some(12), some(19))
+  tab = open_running(mint_under(Orders { limit }, levels: [(:engraver, 5)]))
+  var unplayed = 0
+  for length in 2..=19 {
+    // Commas, spaces and zeros in front aren't digits of the number.
+    typed = ["", "00", " 0,"][length % 3] + "9879".repeat(5)[..length - 1] + "6"
+    tab.click("Melt down")
+    tab.type(field, typed)
+    warnings = tab.texts(role(:alert))
+    expect warnings == (if limit is some(most) and length >= most { [warning(most)] } else { [] })
+    tab.click("Melt it")
+    started = run(tab)
+    wait(2500ms)
+    if run(tab) != started and tab.count(css(".showcase .struck")) == 0 {
+      expect not warnings.is_empty()
+      unplayed += 1
+    }
+  }
+
+  expect (unplayed > 0) == (limit is not none)
 }
