@@ -3,7 +3,7 @@ import icons { Icon }
 import widgets/dialog
 import ../game
 import ../question { question }
-import ../seeds { SeedProblem, read_seed }
+import ../seeds { SeedProblem, read_digits, read_seed }
 import ../wording
 
 pub view MeltButton() {
@@ -61,6 +61,14 @@ view MeltDialog(on.close) {
           <p class="danger" role="alert">{wording.seed_problem(found, @longest)}</p>
         }
         <Famous longest={@longest} on.pick={(@typed, @problem) = (value, none)}/>
+        if game.orders.limit is some(limit)
+            and read_digits(@typed) is some(number)
+            and number.length() >= limit {
+          <p class="alert warning" role="alert">
+            "This machine gives up at {wording.digits(limit)}, "
+            "so it can melt this number on its first beat, unplayed."
+          </p>
+        }
       }
       <footer>
         <button type="button" on.click={on.close()}>"Keep it"</button>

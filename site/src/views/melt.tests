@@ -68,8 +68,8 @@ fn warning(limit: Int) -> Text {
 
 test "the question warns of a number that the machine would give up on, and still melts to it" {
   is_running = each(true, false)
-  tab = open_game(mint_under(Orders { limit: 6 }, levels: [(:engraver, 3)]))
-  if is_running { tab.click("Run") }
+  tab = open_running(mint_under(Orders { limit: 6 }, levels: [(:engraver, 3)]))
+  if not is_running { tab.click("Hold") }
   tab.click("Melt down")
   expect tab.texts(role(:alert)) == []
   tab.type(field, "1234567")
