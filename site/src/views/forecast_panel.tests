@@ -78,3 +78,29 @@ test "the machine waits three seconds after the pointer moves over the forecast"
   wait(1s)
   expect balance(tab) == "887"
 }
+
+// Each row's parts keep to their own boxes, which are inside the row and don't touch each other.
+fn expect_readable(tab: BrowserTab) {
+  expect not tab.overflows_horizontally(css("html, .forecast, .stage, .stage > span"))
+  parts = tab.bounding_boxes(css(".stage :is(.when, .digits, .bar, .count, .chance)"))
+  for i, part in parts { expect not parts[..i].any(other => other.overlaps(part)) }
+}
+
+test "the forecast of 10911 can be read on a phone, a tablet and a desktop" {
+  set_time_limit(2m)
+  var mint = mint_at("10911")
+  for _ in 0..52 { _ = mint.play(0, :press) }
+  tab = open_game(mint)
+  expect column(tab, ".digits") == [
+    "36187951651…15605088053",
+    "71276002302…31221066216",
+    "13254201451…51541133433",
+    "46687315966…66951378664",
+  ]
+  expect column(tab, ".count") == ["16 carries", "9 carries", "0 carries"]
+  expect column(tab, ".pays") == ["Pays 1,540 gems"]
+  for width in [1080, 320, 390, 705, 744, 768, 1024, 1057, 1133, 1180, 1280] {
+    tab.resize(width, 810)
+    expect_readable(tab)
+  }
+}
