@@ -104,3 +104,19 @@ test "the forecast of 10911 can be read on a phone, a tablet and a desktop" {
     expect_readable(tab)
   }
 }
+
+test "nothing covers a part of the widest rows, at any width" {
+  set_time_limit(2m)
+  (mint, part, widest) = each(
+    // A machine's price leaves a palindrome, and there are seven carries.
+    (mint_at("12341234123411432166669753", absorbers: 7), "li:first-child .chance", "Absorb Buy"),
+    (mint_at("9" + "8".repeat(9999)), "li:first-child .count", "10,000 carries"),
+    (mint_at("1" + "2".repeat(999), steps: 999_999), ".pays", "Pays 1,000,000,000 gems"),
+  )
+  tab = open_game(mint)
+  expect tab.texts(css(".forecast {part}")).join(" ") == widest
+  for width in 320..=1400 by 12 {
+    tab.resize(width, 810)
+    expect_readable(tab)
+  }
+}
