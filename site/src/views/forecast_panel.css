@@ -1,3 +1,5 @@
+.forecast { container-type: inline-size }
+
 .panel > header .verdict { color: var(--foreground) }
 .panel > header .verdict.found { color: var(--gold); font-weight: 600 }
 
@@ -13,7 +15,7 @@ li { margin: 0 }
 
 .stage {
   display: grid;
-  grid-template-columns: 2.4rem minmax(0, 1fr) minmax(3rem, 9rem) 6rem 7rem;
+  grid-template-columns: 2.4rem minmax(16.5rem, 1fr) minmax(3rem, 9rem) minmax(6rem, max-content) 7rem;
   align-items: center;
   gap: 0.75rem;
   width: 100%;
@@ -60,17 +62,27 @@ li { margin: 0 }
 
 .stubborn { color: var(--foreground) }
 
-@media (max-width: 44rem) {
+/* The panel's own width decides, since the shop takes some of a wide window. */
+@container (max-width: 42rem) {
   ol { min-height: calc(var(--rows) * 2.9rem) }
 
   .stage {
-    grid-template-columns: 2rem minmax(0, 1fr) 5.2rem 6.6rem;
+    grid-template-columns: 2rem minmax(0, 1fr) minmax(5.2rem, max-content) 6.6rem;
     align-content: center;
     gap: 0 0.5rem;
     min-height: 2.9rem;
   }
 
   .when { grid-row: span 2 }
-  .digits { grid-column: 2 / -1; font-size: 1rem; text-align: start }
   .pays { grid-column: 2 / -1 }
+
+  /* A full row of digits is a little under 15.5em wide, and the rest of its line takes 3.5rem. */
+  .digits { grid-column: 2 / -1; font-size: min(1rem, (100cqi - 3.5rem) / 15.5); text-align: start }
+}
+
+/* On the smallest phones, the bar also needs the room below the row's name. */
+@container (max-width: 20rem) {
+  .when { grid-row: auto }
+  .bar { grid-column: span 2 }
+  .stage { column-gap: 0.25rem }
 }
