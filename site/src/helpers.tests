@@ -4,9 +4,17 @@ import ./clockwork { Works }
 import ./mint { Mint }
 import ./number { Number }
 import ./orders { Limit, Orders }
+import ./sum { add_reversal }
 import ./workshop { Upgrade, Workshop }
 
 pub fn coins(text: Str) -> Number { Number.parse(text) else panic("{text} isn't a number") }
+
+// What 196 becomes after this many presses.
+pub fn swollen(presses: Int) -> Text {
+  var balance = coins("196")
+  for _ in 0..presses { balance = add_reversal(balance).total }
+  balance.text()
+}
 
 // A game part of the way through, with one machine on its first run. It's read as a save would be,
 // so it has to keep every rule of a Mint.
@@ -89,7 +97,8 @@ pub fn struck(tab: BrowserTab) -> List<Text> { tab.texts(css(".ledger tbody butt
 
 // The steps of the run on show, from a line such as "From 59 · 1 step · 3 digits".
 pub fn steps(tab: BrowserTab) -> Int {
-  tab.texts(css(".facts")).join("").words().list()[3].to_int() else panic("no steps are shown")
+  facts = tab.texts(css(".facts")).join("").replace(",", "")
+  facts.words().list()[3].to_int() else panic("no steps are shown")
 }
 
 pub fn run(tab: BrowserTab) -> Text { tab.texts(css(".machine h2")).join("") }
