@@ -186,7 +186,7 @@ task wait_for_lift {
 
 pub fn melt(seed: Seed?) { steer((works, id, now) => works.melt(id, seed, now)) }
 
-pub fn upgrade(upgrade: Upgrade) { change((works, _, _) => works.upgrade(upgrade)) }
+pub fn upgrade(upgrade: Upgrade) { change((works, _, now) => works.upgrade(upgrade, now)) }
 
 pub fn set_orders(orders: Orders) { change((works, id, _) => works.set_orders(id, orders)) }
 

@@ -64,7 +64,7 @@ test "no control acts on a balance or at a price that the page hadn't shown" {
       :pressed => _ = works.play(0, :press, Clock.now())
       :melted => works.melt(0, none, Clock.now())
       :bought_a_tool => _ = works.play(1, :buy(:absorber, :price), Clock.now())
-      :upgraded => works.upgrade(:flywheel)
+      :upgraded => works.upgrade(:flywheel, Clock.now())
       :erased => works = Works()
     })
 

@@ -422,9 +422,9 @@ fn Game.take_step(edit self, pick: u8, step: Step) {
       expect @works.melt(id, coins(chosen_seeds[choice]), @now) fails _
     }
     :upgrade(upgrade) => if @model.upgrade(upgrade) {
-      @works.upgrade(upgrade)
+      @works.upgrade(upgrade, @now)
     } else {
-      expect @works.upgrade(upgrade) fails _
+      expect @works.upgrade(upgrade, @now) fails _
     }
     :reload =>
       @works = json.try_decode<Works>(json.encode(@works)) else panic("the save is unreadable")
