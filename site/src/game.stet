@@ -64,24 +64,28 @@ var waits_until = Moment.epoch()
 
 // Changes the newest saved game. The page only offers what's allowed, so a refusal means that
 // another tab got there first, or that another machine bought something while a finger was down.
-fn change(make_change: pure fn(edit Works, Size, Moment) fails Refused) {
+// Returns what `make_change` did, or none if it was refused.
+fn change<R: Owned>(
+  make_change: pure fn(edit Works, Size, Moment) -> R fails Refused,
+) -> ignorable R? {
   (id, now, shown) = (@selected, Clock.now(), @touched else @mint)
-  is_settled = @store.change(works => {
+  (answer, is_settled) = @store.change(works => {
     newest = copy works.mint
-    make_change(edit works, id, now)
+    made = make_change(edit works, id, now)
     check_change(newest, works.mint, shown, id)
-    works.mint != newest
+    (some(made), works.mint != newest)
   }) catch _ {
     cause = if @mint.workshop.has_clerk() { ", by an order or in" } else { " in" }
     toasts.show(
       "The game has just moved on{cause} another tab, so nothing was done.",
       kind: :warning,
     )
-    true
+    (none, true)
   }
 
   // A touch's terms are for one move, whether that's made or refused.
   if is_settled { @touched = none }
+  answer
 }
 
 // A machine can always be held or started, but nothing is spent on terms that weren't shown.
@@ -186,7 +190,17 @@ task wait_for_lift {
 
 pub fn melt(seed: Seed?) { steer((works, id, now) => works.melt(id, seed, now)) }
 
-pub fn upgrade(upgrade: Upgrade) { change((works, _, now) => works.upgrade(upgrade, now)) }
+// An upgrade may set a motor, but a machine that has stopped for a picked digit stays stopped.
+pub fn upgrade(upgrade: Upgrade) {
+  picking = @pause
+  was_paused = change((works, _, now) => {
+    is_paused = picking is some(pause) and works.is_paused(pause)
+    works.upgrade(upgrade, now)
+    is_paused
+  })
+
+  if was_paused == true { pause_as_due() }
+}
 
 pub fn set_orders(orders: Orders) { change((works, id, _) => works.set_orders(id, orders)) }
 
@@ -196,9 +210,13 @@ pub fn set_foreman(is_on: Bool) { change((works, id, _) => works.set_foreman(id,
 pub fn begin_choice() -> Bool {
   if @paused is not none { return false }
   change((works, id, now) => works.pause(id, now))
-  @pause = if @drive.motor is :running(due) { Pause { id: @selected, due } } else { none }
+  pause_as_due()
   @waits_until = Moment.epoch()
   @pause is not none
+}
+
+fn pause_as_due() {
+  @pause = if @drive.motor is :running(due) { Pause { id: @selected, due } } else { none }
 }
 
 pub fn end_choice() {
