@@ -37,3 +37,21 @@ test "six machines of 16,633 digits make up their presses with hardly a pause" {
   expect becomes_true(240ms, () => is_welcomed(tab))
   expect steps_saved(tab) == List.filled(6, 1000)
 }
+
+test "a mint of any size is idle for only a moment while it's owed presses" {
+  set_time_limit(2m)
+  (count, length) = (each(1, 2, 6), each(3, 3000, 49_824))
+  tab = open_after(beat * 100, fast_machines(count, "879".repeat(length / 3), levels: top_levels))
+  expect becomes_true(240ms, () => is_welcomed(tab))
+  expect steps_saved(tab) == List.filled(count, 100)
+}
+
+test "a mint of any size keeps within two seconds of its beat while it's watched" {
+  set_time_limit(2m)
+  (count, length) = (each(1, 6), each(3, 49_824, 99_999))
+  tab = open_after(0s, fast_machines(count, "879".repeat(length / 3), levels: top_levels))
+  for seconds in 1..=12 {
+    wait(1s)
+    expect steps_saved(tab).all(steps => 4 * (seconds - 2) <= steps <= 4 * seconds)
+  }
+}
