@@ -34,9 +34,12 @@ The Clerk costs 50 gems. Each machine then has three orders of its own, which ar
 
 On each beat, a running machine makes the first that applies of an ordered purchase, the foreman's absorb, an ordered melt and a press. A melt takes its beat, but is no step and earns no rest. Nothing is bought or melted by order while the machine is held, waiting or stopped for a choice, and Press and the forecast's rows only press.
 
-Orders work while you're away, where each move uses one stored press, and the machines may catch up one after another. One that's bought by order starts running, with no orders and no presses owed, and doesn't change which is on show. The welcome says what was bought, and how many runs were melted.
+Orders work while you're away, where each move uses one stored press. A machine that's bought by order starts running, with no orders and no presses owed, and doesn't change which is on show. The welcome says what was bought, and how many runs were melted.
 
 A machine's orders are edited together, and saved or cancelled. A bad entry is refused with its reason, and nothing is saved. The form warns of a limit that the balance has already reached. Saving leaves the current run alone, and the machine running just if it was.
+
+### Catching up
+Machines catch up side by side, a move each in turn. One machine's purchase changes what the others do, so while any order to buy is unfilled, the moves are made strictly in the order that they fell due, and a machine that's up to date waits for the rest.
 
 ### Limits
 - **Only the machine on show waits for you.** Another machine's order can buy a tool, and so raise its price, while you point at it. If your finger or the mouse button was already down, the click is refused.

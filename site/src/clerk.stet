@@ -43,6 +43,13 @@ pub fn purchase_for(mint: Mint, orders: Orders, balance: Number) -> Purchase? {
   none
 }
 
+// Whether some machine has an order to buy that hasn't been filled.
+pub fn may_buy(mint: Mint) -> Bool {
+  mint.machines.any(
+    machine => Ware.all.any(ware => mint.owned(ware) < (machine.orders.wanted(ware) else 0))
+  )
+}
+
 // A machine's balance has reached its limit, and no row of its forecast would pay by itself.
 pub spec fn is_given_up(mint: Mint, id: Size, has_foreman_on: Bool) -> Bool {
   machine = mint.machines.get(id) else return false

@@ -1,6 +1,6 @@
 // The idle half of the game: when each machine presses by itself, and what it does then.
 import json { Json }
-import ./clerk { Purchase, gives_up, is_given_up, purchase_for }
+import ./clerk { Purchase, gives_up, is_given_up, may_buy, purchase_for }
 import ./forecast { look_ahead }
 import ./machine { Bonus, Count }
 import ./medals { Records }
@@ -20,9 +20,12 @@ pub const linger_time = 3s
 // No press is put off for this long, unless the device's clock has been set back.
 const longest_wait = 10s
 
-// Catching up is done a slice at a time, so that long balances don't freeze the page. This is about
-// how many digits one machine gets through in a slice.
-const digits_per_slice = 300_000
+// Catching up is done a slice at a time, so that it doesn't freeze the page. A slice's effort is
+// counted in digits, and a move costs this many on top of its balance's.
+const effort_per_move = 100
+
+// A slice that's quick on any computer.
+pub const least_effort = 300_000
 
 // A hold for the run ends by itself when the next run starts.
 pub type Motor = running(due: Moment) | held_for_run | held
@@ -440,8 +443,16 @@ fn Drive.is_due(self, now: Moment) -> Bool {
   @motor is :running(due) and not (now < due <= now + longest_wait)
 }
 
-// Makes one slice of the presses that have fallen due, on every machine but `skipped`.
-pub fn Works.run_until(edit self, now: Moment, skipped: Size? = none) -> Tally {
+// Makes one slice of the presses that have fallen due, on every machine but `skipped`. The machines
+// move in rounds, and a slice ends between two, so its effort has no say in which moves are made.
+pub fn Works.run_until(
+  edit self,
+  now: Moment,
+  skipped: Size? = none,
+  effort: Int = least_effort,
+) -> Tally {
+  require effort > 0
+
   // Nothing is bought or melted behind the player's back, and what's done is reported truly.
   claim buys_only_as_ordered(old @mint, @mint) and is_tally_true(old @mint, @mint, result)
   spec has_no_orders = every machine in old @mint.machines { machine.orders == Orders {} }
@@ -480,47 +491,69 @@ pub fn Works.run_until(edit self, now: Moment, skipped: Size? = none) -> Tally {
   claim only_due_have_moved(old self, self, @mint.machines.size, now, skipped)
 
   // The page asks again for as long as anything is due, so each slice has to get somewhere.
-  claim (result.presses > 0) == (old self).is_due(now, skipped: skipped)
+  spec was_due = (old self).is_due(now, skipped: skipped)
+  claim (result.presses > 0) == was_due
 
-  var tally = Tally {}
-  for id in 0..@mint.machines.size {
+  @gather_backlogs(now, skipped)
+  var tally = Tally {}, spent = 0
+  while spent < effort {
     invariant buys_only_as_ordered(old @mint, @mint) and keeps_holds(old self, self)
     invariant is_tally_true(old @mint, @mint, tally)
     invariant if has_no_orders { Mint.melt never called }
+    invariant only_due_have_moved(old self, self, old @mint.machines.size, now, skipped)
 
-    // The machines are taken in order, so none from this one on has moved yet.
-    invariant only_due_have_moved(old self, self, id, now, skipped)
-    invariant tally.presses >= 0
-      and (tally.presses > 0)
-        == any other in 0..id { skipped != other and (old @drives[other]).is_due(now) }
+    // If anything was due, there has been a move or a machine is ready for one.
+    invariant (tally.presses > 0 or (tally.presses == 0 and spent == 0))
+      and was_due
+        == (tally.presses > 0 or any id in 0..@mint.machines.size { @is_ready(id, now, skipped) })
 
-    if skipped == id { continue }
-    spec presses_before = tally.presses
-    @gather_backlog(id, now)
-    var digits = 0
-    while digits < digits_per_slice {
-      // As in the outer loop, but this machine may have moved too.
+    end = @round_ends(now, skipped) else break
+    count = @mint.machines.size
+    for id in 0..count {
+      // As in the outer loop, but a machine that's ready has yet to have its turn in this round.
       invariant buys_only_as_ordered(old @mint, @mint) and keeps_holds(old self, self)
       invariant is_tally_true(old @mint, @mint, tally)
       invariant if has_no_orders { Mint.melt never called }
-      invariant only_due_have_moved(old self, self, id + 1, now, skipped)
+      invariant only_due_have_moved(old self, self, old @mint.machines.size, now, skipped)
+      invariant tally.presses >= 0
+        and (tally.presses > 0 or any later in id..count { @is_ready(later, end, skipped) })
 
-      // This machine has been pressed only if it was due, and if it was, it will be.
-      invariant if tally.presses > presses_before {
-        (old @drives[id]).is_due(now)
-      } else {
-        digits == 0
-          and (@drives[id].motor is :running(at) and at <= now) == (old @drives[id]).is_due(now)
-      }
-
-      :running(due) = @drives[id].motor else break
-      if due > now { break }
-      digits += @mint.machines[id].balance.length()
+      :running(due) = @drives[id].motor else continue
+      if skipped == id or due > end { continue }
+      prove if has_no_orders { @mint.machines[id].orders == Orders {} }
+      spent += @mint.machines[id].balance.length() + effort_per_move
       tally = tally.plus(@take_beat(id, due, now))
     }
   }
 
   tally
+}
+
+// The next round has a move for each machine that's due by this time, and it's none if there are no
+// more. A purchase changes what the other machines do, so while one may come, the moves are made
+// strictly in the order that they fell due.
+fn Works.round_ends(self, now: Moment, skipped: Size?) -> Moment? {
+  claim match result {
+    none => every id in 0..@mint.machines.size { not @is_ready(id, now, skipped) }
+    some(end) => end <= now and any id in 0..@mint.machines.size { @is_ready(id, end, skipped) }
+  }
+
+  var earliest: Moment? = none
+  for id in 0..@mint.machines.size {
+    invariant match earliest {
+      none => every done in 0..id { not @is_ready(done, now, skipped) }
+      some(end) => end <= now and any done in 0..id { @is_ready(done, end, skipped) }
+    }
+
+    :running(due) = @drives[id].motor else continue
+    if skipped != id and due <= (earliest else now) { earliest = due }
+  }
+
+  if earliest is none or may_buy(@mint) { earliest } else { now }
+}
+
+spec fn Works.is_ready(self, id: Int, time: Moment, skipped: Size?) -> Bool {
+  skipped != id and @drives.get(id)?.motor is some(:running(due)) and due <= time
 }
 
 // No gem has been spent, and no ware has gone past the most that some machine's orders ask for.
@@ -552,6 +585,21 @@ spec fn only_due_have_moved(
   every id, machine in before.mint.machines {
     (id < count and skipped != id and before.drives[id].is_due(now))
       or (after.mint.machines.get(id) == machine and after.drives[id] == before.drives[id])
+  }
+}
+
+fn Works.gather_backlogs(edit self, now: Moment, skipped: Size?) {
+  claim only_due_have_moved(old self, self, @mint.machines.size, now, skipped)
+  claim (old self).is_due(now, skipped: skipped)
+    == any id in 0..@mint.machines.size { @is_ready(id, now, skipped) }
+
+  for id in 0..@mint.machines.size {
+    invariant only_due_have_moved(old self, self, id, now, skipped)
+    invariant every done in 0..id {
+      @is_ready(done, now, skipped) == (skipped != done and (old @drives[done]).is_due(now))
+    }
+
+    if skipped != id { @gather_backlog(id, now) }
   }
 }
 
@@ -622,6 +670,7 @@ fn Works.take_beat(edit self, id: Size, due: Moment, now: Moment) -> Tally {
   }
 
   claim result.melts == Int((old self).own_move(id) == :melt)
+  claim result.presses == 1 and is_tally_true(old @mint, @mint, result)
 
   move: Move = match @own_move(id) {
     :buy(purchase) => :buy(purchase.ware, purchase.terms)
