@@ -1,7 +1,7 @@
 // The game in progress, which is saved in the browser after every move.
 import storage
 import widgets/toasts
-import ./clockwork { OwnMove, Pause, Tally, Works, linger_time }
+import ./clockwork { OwnMove, Pause, Tally, Works, least_effort, linger_time }
 import ./forecast { look_ahead }
 import ./mint { Mint, Move, Refused }
 import ./orders { Orders }
@@ -18,6 +18,10 @@ const wait_after_lift = 2s
 
 // A wait is saved no more often than this while the pointer moves or stays down.
 const renewal_time = 500ms
+
+// A catch-up works for about this long at a time, and then lets the page draw and answer clicks.
+const slice_time = 100ms
+const time_between_slices = 16ms
 
 live store = storage.slot("mint", Works(), shows_notice: false)
 
@@ -260,15 +264,24 @@ task drop_choice {
 task keep_time {
   // From the player's return until the machines have caught up, this is what they've done.
   var tally: Tally? = Tally {}
-  var awaited = Clock.now()
+  var awaited = Clock.now(), effort = least_effort
   loop {
     while not Window.is_visible() { await Window.wait_for(["visibilitychange"]) }
     now = Clock.now()
-    if tally is none and now - awaited >= absence_worth_telling { tally = Tally {} }
+    if now - awaited >= absence_worth_telling {
+      (tally, effort) = (tally else Tally {}, least_effort)
+    }
+
     skipped: Size? = if @is_gripped { @selected } else { @paused }
+    began = Clock.monotonic()
     if @store.value.is_due(now, skipped: skipped) {
-      slice = @store.change(works => works.run_until(now, skipped: skipped))
+      slice = @store.change(works => works.run_until(now, skipped: skipped, effort: effort))
       tally = tally?.plus(slice)
+    }
+
+    is_behind = @store.value.is_due(now, skipped: skipped)
+    if is_behind {
+      effort = next_effort(effort, Clock.monotonic() - began, now - awaited)
     }
 
     if tally is some(total) and not @store.value.is_catching_up(now, @paused) {
@@ -279,12 +292,21 @@ task keep_time {
       tally = none
     }
 
-    awaited = Clock.now() + breather()
-    await sleep(breather())
+    rest = if is_behind { time_between_slices } else { breather() }
+    awaited = Clock.now() + rest
+    await sleep(rest)
   }
 }
 
-// Longer balances take longer to save and draw, so their presses are made in larger, rarer batches.
+// The effort that should fill a slice, given how long the last took. It doubles at most. A slice is
+// at least half as long as drawing one takes, or a slow computer would do little but save and draw.
+fn next_effort(effort: Int, took: Duration, drawing: Duration) -> Int {
+  wanted = max(slice_time, drawing / 2)
+  max(effort * wanted.ms() / max(took, wanted / 2).ms(), least_effort)
+}
+
+// Longer balances take longer to save and draw, so once the machines are up to date, their presses
+// are made in larger, rarer batches.
 fn breather() -> Duration {
-  50ms + Duration.from_ms(@mint.machines.sum(one => one.balance.length()) / 100)
+  50ms + min(Duration.from_ms(@mint.machines.sum(one => one.balance.length()) / 100), 1s)
 }
