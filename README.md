@@ -39,6 +39,8 @@ Orders work while you're away, where each move uses one stored press. A machine 
 A machine's orders are edited together, and saved or cancelled. A bad entry is refused with its reason, and nothing is saved. The form warns of a limit that the balance has already reached. Saving leaves the current run alone, and the machine running just if it was.
 
 ### Catching up
+Owed presses are made as fast as the browser can, about a tenth of a second's worth at a time, and the page draws and answers clicks in between. If that goes on for most of a second, a notice in place of the goal says how many presses the running machines still owe in all, until they owe none. That includes one that's waiting for you, but not one that's held or stopped for a choice.
+
 Machines catch up side by side, a move each in turn. One machine's purchase changes what the others do, so while any order to buy is unfilled, the moves are made strictly in the order that they fell due, and a machine that's up to date waits for the rest.
 
 ### Limits

@@ -8,6 +8,7 @@ import ./clockwork { keeps_runs_ended }
 import ./commands
 import ./game
 import ./mint { keeps_purchases }
+import ./views/catching_up { CatchingUp }
 import ./views/every_digit { EveryDigit }
 import ./views/forecast_panel { ForecastPanel }
 import ./views/help { Help }
@@ -40,7 +41,7 @@ view Page() {
   >
     <Masthead/>
     <SaveProblems/>
-    <Goal/>
+    <CatchingUp><Goal/></CatchingUp>
     <main class="floor">
       <div class="bench">
         <MachineTabs>

@@ -55,3 +55,64 @@ test "a mint of any size keeps within two seconds of its beat while it's watched
     expect steps_saved(tab).all(steps => 4 * (seconds - 2) <= steps <= 4 * seconds)
   }
 }
+
+fn notice(tab: BrowserTab) -> List<Text> { tab.texts(css(".catching-up")) }
+
+fn press_top(tab: BrowserTab) -> F64 { tab.bounding_box("Press").y - tab.bounding_box(css("h1")).y }
+
+// The machine on show makes none of its presses meanwhile.
+fn keep_pointing(tab: BrowserTab, seconds: Int) {
+  for _ in 0..seconds {
+    tab.hover(css(".shop h2"))
+    tab.hover(css(".forecast h2"))
+    wait(1s)
+  }
+}
+
+test "a catch-up that lasts says what's owed until it's done, and moves no control" {
+  set_time_limit(2m)
+  tab = open_after(beat * 2000, fast_machines(2, "879".repeat(2000), levels: top_levels))
+  tab.resize(each(320, 1280), 800)
+  top = press_top(tab)
+  expect notice(tab) == []
+  keep_pointing(tab, 2)
+
+  // The first slice made 25 presses on each machine, and the second has since made the rest.
+  expect notice(tab) == ["Catching up. 1,975 presses still owed."]
+  expect press_top(tab) == top and not tab.overflows_horizontally(css("html"))
+  expect becomes_true(3s, () => is_welcomed(tab))
+  expect notice(tab) == [] and tab.count(css(".goal")) == 1
+}
+
+test "the presses that are owed are those of every running machine, as far as it holds them" {
+  now = Clock.now()
+  var works = Works.of(fast_machines(5, "196"))
+  for id, beats in [10, 20, 40, 80, 1000, 160] { works.start(id, now - beat * beats) }
+  works.linger(1, now)
+  works.hold(2, now)
+  expect works.owed(now, none) == 10 + 20 + 80 + 300
+  expect works.owed(now, 3) == 10 + 20 + 300
+}
+
+test "the notice goes when the last machine that's owed anything is held, and comes back if it runs" {
+  tab = open_after(beat * 200, fast_machines(1, "879".repeat(2000)))
+  keep_pointing(tab, 2)
+  expect notice(tab) == ["Catching up. 150 presses still owed."]
+  tab.press("h")
+  wait(1s)
+  expect notice(tab) == []
+  tab.press("h")
+  keep_pointing(tab, 2)
+  expect notice(tab) == ["Catching up. 150 presses still owed."]
+}
+
+test "a short catch-up gets no notice, and nor does a wait for the pointer" {
+  tab = open_after(1h, fast_machines(6, "879".repeat(1000)))
+  for _ in 0..10 {
+    wait(110ms)
+    expect notice(tab) == []
+  }
+
+  keep_pointing(tab, 3)
+  expect notice(tab) == []
+}

@@ -430,13 +430,15 @@ pub fn Works.is_due(self, now: Moment, skipped: Size? = none) -> Bool {
   false
 }
 
-// A machine that waits for the pointer isn't due, but may still have presses to make up.
-pub fn Works.is_catching_up(self, now: Moment, skipped: Size?) -> Bool {
-  for id, drive in @drives {
-    if skipped != id and drive.motor is :running(_) and drive.stored > 0 { return true }
+// The presses that the running machines owe in all, apart from `skipped`. One that waits for the
+// pointer isn't due, but may still have presses to make up.
+pub fn Works.owed(self, now: Moment, skipped: Size?) -> Int {
+  var total = 0
+  for id, drive in @drives[..@mint.machines.size] {
+    if skipped != id and drive.motor is :running(_) { total += drive.owed(@mint.workshop, now) }
   }
 
-  @is_due(now, skipped: skipped)
+  total
 }
 
 fn Drive.is_due(self, now: Moment) -> Bool {

@@ -23,6 +23,9 @@ const renewal_time = 500ms
 const slice_time = 100ms
 const time_between_slices = 16ms
 
+// A catch-up is announced after this long, so that the notice is drawn within a second.
+const catch_up_worth_telling = 750ms
+
 live store = storage.slot("mint", Works(), shows_notice: false)
 
 pub live has_save_failed = @store.has_failed
@@ -259,6 +262,22 @@ task drop_choice {
   @chosen = @selected
 }
 
+// What the running machines still owe, during a catch-up that has gone on for a while.
+pub var presses_owed: Int? = none
+var behind_since: Moment? = none
+
+// A few presses that were put off for the pointer don't begin a catch-up, but do prolong one.
+fn report_owed(owed: Int, is_behind: Bool, now: Moment) {
+  if owed == 0 {
+    @behind_since = none
+  } else if @behind_since is none and (is_behind or owed >= presses_worth_telling) {
+    @behind_since = now
+  }
+
+  is_long = @behind_since is some(since) and Clock.now() - since >= catch_up_worth_telling
+  @presses_owed = if is_long { owed } else { none }
+}
+
 // A hidden tab does nothing, and catches up when it's shown. Presses go by the saved due times, so
 // two open tabs don't make the machines any faster.
 task keep_time {
@@ -284,7 +303,9 @@ task keep_time {
       effort = next_effort(effort, Clock.monotonic() - began, now - awaited)
     }
 
-    if tally is some(total) and not @store.value.is_catching_up(now, @paused) {
+    owed = @store.value.owed(now, @paused)
+    report_owed(owed, is_behind, now)
+    if tally is some(total) and owed == 0 {
       if total.presses >= presses_worth_telling {
         toasts.show(wording.welcome(total), duration: 10s)
       }

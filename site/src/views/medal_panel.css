@@ -3,7 +3,7 @@
   align-items: center;
   gap: 0.6rem;
   max-width: none;
-  margin: 0 0 0.75rem;
+  margin: 0;
   padding: 0.5rem 1.1rem;
   border: 1px solid #f0c86838;
   border-radius: 10px;
