@@ -29,8 +29,8 @@ test "melting 110 coins doesn't melt a fortune that another tab has made since" 
 }
 
 // The first machine has 52514 coins, and can use every control. The second has 1997.
-fn open_two_machines() -> BrowserTab {
-  var rich = mint_at("23507946", absorbers: 1, swappers: 1, gems: 500)
+fn open_two_machines(levels: List<(Upgrade, Int)> = []) -> BrowserTab {
+  var rich = mint_at("23507946", absorbers: 1, swappers: 1, gems: 500, levels: levels)
   _ = rich.play(0, :buy(:machine, :price)) catch _ { panic("a machine is too dear") }
   open_game(rich)
 }
@@ -121,4 +121,88 @@ test "a purchase stays made when another window's catch-up saves over it" {
     expect window.texts(css("[data-ware=absorber] .owned")) == ["1 owned"]
     expect (gems(window), struck(window)) == ("4 gems", ["1221"])
   }
+}
+
+type Deed = use(Control) | hold | run | foreman | orders | erase
+
+fn every_deed() -> List<Deed> {
+  Control.all.map(control => Deed.use(control)) + [Deed.hold, :run, :foreman, :orders, :erase]
+}
+
+// The second machine is running, and the first has every control.
+fn open_for(deed: Deed) -> BrowserTab {
+  tab = open_two_machines(levels: [(:foreman, 1), (:clerk, 1)])
+  for key in (if deed == :hold { "h n h n" } else { "n h n" }).words() { tab.press(key) }
+  tab
+}
+
+// Calls `meanwhile` just before the last click.
+fn do(tab: BrowserTab, deed: Deed, meanwhile: fn() fails Refused) {
+  match deed {
+    :use(control) => return use(tab, control, meanwhile)
+    :orders => {
+      tab.click("Edit orders")
+      tab.type("Give up at (digits)", "9")
+    }
+    :erase => {
+      tab.click("How to play")
+      tab.click("Erase the game")
+    }
+    :hold | :run | :foreman => {}
+  }
+
+  meanwhile()
+  tab.click(match deed {
+    :orders => "Save"
+    :erase => "Erase"
+    :foreman => "Foreman"
+    else => css(".motor")
+  })
+}
+
+// All that a deed can change on the page.
+fn shown(tab: BrowserTab) -> (List<Text>, Int) {
+  parts = ".gems, .machine h2, .facts, .motor, .owned, .effect, .orders li"
+  (tab.texts(css(parts)) + [balance(tab)], tab.count(css(".foreman :checked")))
+}
+
+fn losses(tab: BrowserTab) -> Int { tab.count(css(".toast"), showing: "wasn't kept") }
+
+type Sequel = heard | unheard | closed
+
+test "no window's clock takes back anything that the player has done" {
+  set_time_limit(2m)
+  (deed, sequel) = (each(every_deed()), each(Sequel.all))
+  tab = open_for(deed)
+  var before = saved(tab)
+  do(tab, deed, () => before = saved(tab))
+  made = shown(tab)
+  save_slice_of(tab, before, is_heard: sequel == :heard)
+  if sequel == :closed { tab.reload() }
+
+  // Whatever comes next has to build on the deed.
+  tab.press("h")
+  tab.press("h")
+  wait(1s)
+  expect shown(tab) == made and losses(tab) == 0
+  expect shown(open_tab("/")) == made
+}
+
+test "a window says so if a move in another takes the place of its own, and not otherwise" {
+  set_time_limit(2m)
+  (deed, has_missed_it) = (each(every_deed()), each(true, false))
+  tab = open_for(deed)
+  var before = List<(Text, Text?)>()
+  do(tab, deed, () => before = tab.stored_keys(:local).map(key => (key, tab.stored(:local, key))))
+  if has_missed_it {
+    for key in tab.stored_keys(:local) { tab.store(:local, key, none, is_heard: false) }
+    for (key, text) in before { tab.store(:local, key, text, is_heard: false) }
+  }
+
+  wait(10ms)
+  other = open_tab("/")
+  other.click("Press")
+  wait(100ms)
+  expect shown(tab) == shown(other)
+  expect (losses(tab), losses(other)) == (Int(has_missed_it), 0)
 }
