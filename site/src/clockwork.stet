@@ -8,6 +8,7 @@ import ./mint { Mint, Move, buys_nothing, is_melted, is_ordered, keeps_orders, k
 import ./orders { Orders }
 import ./seeds { Seed }
 import ./shop { Ware, max_machines }
+import ./trail { Mark, Trail }
 import ./workshop { Upgrade, Workshop }
 
 // A machine rests for this long after a bonus, on top of its beat, so that the coin can be seen.
@@ -44,6 +45,8 @@ pub type Works {
   pub readonly mint: Mint,
   pub readonly drives: List<Drive>,
   pub readonly records: Records = Records {},
+  // It's none in a game that this build of the page hasn't saved.
+  pub readonly trail: Trail? = none,
 } where drives.size == max_machines
   // Starting, holding and the like leave the coins, the gems and the medals alone.
   claim every method except [play, press_ahead, run_until, take_beat, melt, upgrade, set_orders] {
@@ -75,6 +78,8 @@ pub type Works {
   claim every method except [set_foreman] { keeps_foremen(old self, self) }
   // Only the player changes a machine's orders.
   claim every method except [set_orders] { keeps_orders(old @mint, @mint) }
+  // Nothing that the clock does counts as one of the player's changes.
+  claim every method except [mark] { @trail == old @trail }
 
 pub Works is Json
 
@@ -152,6 +157,51 @@ pub fn Works.new() -> Works { Works.of(Mint()) }
 // Its machines are held until their runs end.
 pub fn Works.of(take mint: Mint) -> Works {
   Works { mint, drives: List.filled(max_machines, Drive {}) }
+}
+
+// A new game. It goes on with this one's trail, so that no window takes it for an older save.
+pub fn erased(take works: Works) -> Works { Works { ..Works(), trail: works.trail } }
+
+// Notes that the player has changed the game.
+pub fn Works.mark(edit self, now: Moment) -> Mark {
+  claim @trail is some(trail) and not trail.has_lost(result)
+  claim if old @trail is some(was) { @trail is some(trail) and trail.count > was.count }
+  claim @drives == old @drives
+
+  var trail = @trail else Trail { count: 0 }
+  mark = trail.add(now)
+  @trail = trail
+  mark
+}
+
+// The game to go on with. `moved` is the copy that the player's latest change left, and `saved` may
+// have come from the clock of a window that hadn't heard of that.
+pub fn newest_of(take saved: Works, moved: Works) -> Works {
+  // No save from before that change takes it back, however far its machines have run.
+  claim if saved.trail is some(before)
+      and moved.trail is some(after)
+      and before.count < after.count {
+    identical(result, moved)
+  }
+
+  // Nor is any save set back that has the change, or that the page didn't write.
+  claim if saved.trail == moved.trail or saved.trail is none {
+    identical(result, Works { ..saved, trail: result.trail })
+  }
+
+  // What's saved from here on isn't set back by this copy either.
+  claim result.trail is not none and not is_overwritten(result, moved)
+
+  if is_overwritten(saved, moved) { return moved }
+  if saved.trail is not none { return saved }
+  Works { ..saved, trail: Trail { count: (moved.trail?.count else 0) + 1 } }
+}
+
+// If two windows have made a change at once, the one that wrote the copy last has its way.
+pub fn is_overwritten(saved: Works, moved: Works) -> Bool {
+  (saved.trail, moved.trail) is (some(one), some(other))
+    and one != other
+    and one.count <= other.count
 }
 
 pub fn Works.start(edit self, id: Size, now: Moment) {

@@ -206,3 +206,35 @@ test "a window says so if a move in another takes the place of its own, and not 
   expect shown(tab) == shown(other)
   expect (losses(tab), losses(other)) == (Int(has_missed_it), 0)
 }
+
+test "a window that has missed a long string of another's moves doesn't think its own lost" {
+  tab = open_game(mint_at("196"))
+  tab.click("Press")
+  change_elsewhere(tab, works => {
+    for _ in 0..each(1, 31, 32, 100) { _ = works.mark(Clock.now()) }
+  })
+
+  tab.click("Press")
+  wait(100ms)
+  expect (balance(tab), losses(tab)) == ("1675", 0)
+}
+
+test "a save that was put there by something else isn't set back to the last move's copy" {
+  tab = open_game(mint_at("196"))
+  tab.click("Press")
+  tab.store(:local, "mint", each(none, some(json.encode(Works.of(mint_at("19"))))))
+  tab.reload()
+  tab.click("Press")
+  tab.reload()
+  expect balance(tab) == "110"
+}
+
+test "a save that has been overwritten is put right, even if no machine is running" {
+  tab = open_game(mint_at("196"))
+  tab.click("Press")
+  before = saved(tab)
+  tab.click("Press")
+  save_slice_of(tab, before)
+  wait(100ms)
+  expect saved(tab).mint.machines[0].balance == coins("1675")
+}

@@ -67,6 +67,13 @@ test "a count is saved with its place, and a save from before counts has none" {
   expect older.mint.machines[0].next_start() == coins("89")
 }
 
+test "a game is saved with the trail of its player's changes" {
+  trail = `"trail":{"count":7,"latest":[{"number":6,"made_at":"2027-03-01T09:00:01.500Z"}]}`
+  text = saved.replace("\n", "").replace(`["purchase"]}}`, `["purchase"]},` + trail + "}")
+  works = json.try_decode<Works>(text) else panic("the save is unreadable")
+  expect works.trail?.count == 7 and json.encode(works) == text
+}
+
 test "a save with an impossible count is refused" {
   (good, bad) = each(
     (`"place":"91"`, `"place":"87"`),
