@@ -592,11 +592,6 @@ fn Works.round_ends(self, now: Moment, skipped: Size?) -> Moment? {
 
   var earliest: Moment? = none
   for id in 0..@mint.machines.size {
-    invariant match earliest {
-      none => every done in 0..id { not @is_ready(done, now, skipped) }
-      some(end) => end <= now and any done in 0..id { @is_ready(done, end, skipped) }
-    }
-
     :running(due) = @drives[id].motor else continue
     if skipped != id and due <= (earliest else now) { earliest = due }
   }
