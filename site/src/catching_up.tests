@@ -2,8 +2,9 @@
 import json
 import test_tabs { BrowserTab, becomes_true, css, open_blank_tab, wait }
 import ./clockwork { Works }
-import ./helpers { fast_machines, swollen }
+import ./helpers { balance, fast_machines, mint_at, swollen }
 import ./mint { Mint }
+import ./orders { Orders }
 
 with test_tabs
 
@@ -29,11 +30,39 @@ fn is_welcomed(tab: BrowserTab) -> Bool {
   tab.count(css(".toast"), showing: "While you were away") == 1
 }
 
+test "the welcome takes 25 presses" {
+  (overdue, presses, reached) = each((56s, 24, "1800098901007"), (58s, 25, "8801197801088"))
+  tab = open_after(2400ms + overdue, mint_at("196"))
+  wait(100ms)
+  expect (steps_saved(tab), balance(tab)) == ([presses], reached)
+  expect is_welcomed(tab) == (presses == 25)
+  expect tab.is_visible("While you were away, the mint made 25 presses and paid 0 gems.")
+    == (presses == 25)
+}
+
+test "of two machines with one order, the first to fall due buys, and a tie goes to machine 1" {
+  (lead, buyer) = each((200ms, 1), (0s, 0))
+  var works = Works.of(fast_machines(2, "196", levels: `["clerk", 1]`))
+  for id, overdue in [5s, 5s + lead] {
+    works.set_orders(id, Orders { absorbers: 1 })
+    works.start(id, Clock.now() - 2400ms - overdue)
+  }
+
+  tab = open_blank_tab()
+  tab.store(:local, "mint", json.encode(works))
+  tab.visit("/")
+  wait(100ms)
+  mint = (json.try_decode<Works>(tab.stored(:local, "mint") else "") else panic("no save")).mint
+  expect mint.ledger.map(bonus => (bonus.machine, bonus.palindrome.text(), bonus.gems()))
+    == [(buyer, "66", 2)]
+  expect (mint.absorbers, mint.machines[1 - buyer].balance.text()) == (1, "7436")
+}
+
 test "six machines of 16,633 digits make up their presses with hardly a pause" {
   set_time_limit(2m)
-  balance = swollen(40_000)
-  expect balance.size == 16_633 and balance.starts_with("666709196451")
-  tab = open_after(beat * 1000, fast_machines(6, balance, levels: top_levels))
+  fortune = swollen(40_000)
+  expect fortune.size == 16_633 and fortune.starts_with("666709196451")
+  tab = open_after(beat * 1000, fast_machines(6, fortune, levels: top_levels))
   expect becomes_true(240ms, () => is_welcomed(tab))
   expect steps_saved(tab) == List.filled(6, 1000)
 }

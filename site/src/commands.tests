@@ -17,6 +17,18 @@ test "the keys press, absorb and hold" {
   expect (balance(tab), gems(tab)) == ("59", "8 gems")
 }
 
+test "P repeats while it's held down, and H doesn't" {
+  tab = open_game(mint_at("196"))
+  for key in ["p", "h"] {
+    tab.key_down(key)
+    for _ in 0..3 { tab.key_repeat(key) }
+    tab.key_up(key)
+    expect balance(tab) == "13783"
+  }
+
+  expect tab.texts(css(".motor")) == ["Hold"]
+}
+
 test "N goes round the machines" {
   tab = open_game(mint_at("23455628"))
   tab.click(css("[data-ware=machine] .price"))

@@ -238,3 +238,24 @@ test "a save that has been overwritten is put right, even if no machine is runni
   wait(100ms)
   expect saved(tab).mint.machines[0].balance == coins("1675")
 }
+
+// Chromium keeps this many characters for a site, in its keys and their values.
+const storage_size = 5 * 1024 * 1024
+
+fn leave_room(tab: BrowserTab, room: Int) {
+  used = tab.stored_keys(:local).sum(key => key.size + (tab.stored(:local, key)?.size else 0))
+  tab.store(:local, "filler", "x".repeat(storage_size - used - "filler".size - room))
+}
+
+test "a move is saved with no warning when there's room for the game but not for its copy" {
+  tab = open_game(mint_at("5680".repeat(2500)))
+  leave_room(tab, 5000)
+  tab.click("Press")
+  expect tab.stored(:local, "mint-moved") is none
+  for is_reloaded in [false, true] {
+    if is_reloaded { tab.reload() }
+    wait(1s)
+    expect tab.texts(css(".every-digit p")) == ["6545".repeat(2500)]
+    expect tab.count(css(".alert, .toast[data-kind=warning]")) == 0
+  }
+}

@@ -128,6 +128,16 @@ test "a finished swap holds the machine for the run, and stores no presses" {
   expect (balance(tab), steps(tab)) == ("154", 1)
 }
 
+test "a swap doesn't hold a machine that was told to run during the pick" {
+  tab = open_running(mint_at("196", swappers: 1))
+  tab.click("Digit 1: 1")
+  tab.click("Run")
+  tab.click("Digit 3: 6")
+  expect (balance(tab), is_running(tab)) == ("691", true)
+  wait(beat + 100ms)
+  expect (balance(tab), steps(tab)) == ("887", 2)
+}
+
 test "a choice during a catch-up loses none of its presses" {
   tab = open_running(mint_at("879".repeat(2000), swappers: 1))
   tab.hide()

@@ -107,3 +107,16 @@ test "no number that's typed is melted unplayed without a warning, and a shorter
 
   expect (unplayed > 0) == (limit is not none)
 }
+
+test "a number that's refused still gets the warning about the limit" {
+  (typed, problem) = each(
+    ("123321", "That's a palindrome already. A run has to earn one."),
+    ("1234567890", "Your engraver can cut 9 digits at most."),
+  )
+  tab = open_game(mint_under(Orders { limit: 6 }, levels: [(:engraver, 3)]))
+  tab.click("Melt down")
+  tab.type(field, typed)
+  expect tab.texts(role(:alert)) == [warning(6)]
+  tab.click("Melt it")
+  expect (tab.texts(role(:alert)), balance(tab)) == ([problem, warning(6)], "196")
+}

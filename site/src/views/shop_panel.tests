@@ -1,5 +1,5 @@
 import test_tabs { BrowserTab, css, wait }
-import ../helpers { balance, gems, mint_at, open_game, press }
+import ../helpers { balance, fast_machines, gems, mint_at, open_game, press }
 
 with test_tabs
 
@@ -51,6 +51,13 @@ test "what can't be afforded has no button, and shows its price" {
   expect shelf(tab, "absorber", ".note") == ["Costs 121 (3 digits)"]
   expect tab.attribute(css("[data-ware=absorber] progress"), "value") == "2"
   expect shelf(tab, "machine", ".note") == ["Costs 23455432 (8 digits)"]
+}
+
+test "the machines' shelf is sold out at six" {
+  tab = open_game(fast_machines(6, "196"))
+  expect shelf(tab, "machine", ":is(.owned, .note)")
+    == ["6 owned", "Sold out. There's no room for another."]
+  expect shelf(tab, "machine", "button") == []
 }
 
 test "a tip that would be too long isn't offered" {
