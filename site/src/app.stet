@@ -8,6 +8,7 @@ import ./clockwork { keeps_runs_ended }
 import ./commands
 import ./game
 import ./mint { keeps_purchases }
+import ./saving
 import ./views/catching_up { CatchingUp }
 import ./views/every_digit { EveryDigit }
 import ./views/forecast_panel { ForecastPanel }
@@ -92,11 +93,11 @@ view Masthead() {
 }
 
 view SaveProblems() {
-  if game.has_save_failed {
+  if saving.has_failed {
     <p class="alert danger" role="alert">
       "This browser can't save the game. Your latest moves will be lost when the page closes."
     </p>
-  } else if game.is_save_unreadable {
+  } else if saving.is_unreadable {
     <p class="alert warning" role="alert">
       "The saved game couldn't be read, so this is a new one."
     </p>

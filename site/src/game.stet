@@ -1,14 +1,11 @@
 // The game in progress, which is saved in the browser after every move.
-import storage
 import widgets/toasts
-import ./clockwork {
-  OwnMove, Pause, Tally, Works, erased, is_overwritten, least_effort, linger_time, newest_of,
-}
+import ./clockwork { OwnMove, Pause, Tally, Works, erased, least_effort, linger_time }
 import ./forecast { look_ahead }
 import ./mint { Mint, Move, Refused }
 import ./orders { Orders }
+import ./saving { ChangeKind }
 import ./seeds { Seed }
-import ./trail { Mark }
 import ./wording
 import ./workshop { Upgrade }
 
@@ -29,18 +26,9 @@ const time_between_slices = 16ms
 // A catch-up is announced after this long, so that the notice is drawn within a second.
 const catch_up_worth_telling = 750ms
 
-live store = storage.slot("mint", Works(), shows_notice: false)
-
-// A browser has no lock on its storage, so another window's clock may save over a change that it
-// hasn't heard of yet. Each change therefore leaves a copy of the game here, where no clock writes.
-live moved = storage.slot("mint-moved", Works(), shows_notice: false)
-live game = newest_of(@store.value, @moved.value)
-
-pub live has_save_failed = @store.has_failed
-pub live is_save_unreadable = @store.is_unreadable
-pub live mint = @game.mint
-pub live records = @game.records
-live drives = @game.drives
+pub live mint = saving.works.mint
+pub live records = saving.works.records
+live drives = saving.works.drives
 
 // The machine on show, and what lies ahead of it.
 var chosen: Size = 0
@@ -57,12 +45,16 @@ pub live stage = @forecast.stages[0]
 // The machine that has stopped for a picked digit, the question about melting or its orders.
 var pause: Pause? = none
 
-live paused: Size? = if @pause is some(pause) and @game.is_paused(pause) { pause.id } else { none }
+live paused: Size? = if @pause is some(pause) and saving.works.is_paused(pause) {
+  pause.id
+} else {
+  none
+}
 
 pub fn runs(id: Size) -> Bool { @drives[id].motor is :running(_) and @paused != id }
 
 // What the machine on show would do on its next beat.
-pub fn next_move() -> OwnMove { @game.own_move(@selected) }
+pub fn next_move() -> OwnMove { saving.works.own_move(@selected) }
 
 // Whether a finger or the mouse button is down in a place where the machine waits.
 var is_gripped = false
@@ -73,70 +65,22 @@ var touched: Mint? = none
 // The end of the wait that the player's latest touch, move or focus has earned.
 var waits_until = Moment.epoch()
 
-// Edits the newest game, and saves it.
-fn save<R: Owned, E>(make_change: pure fn(edit Works) -> R fails E) -> R fails E {
-  @moved.read_again()
-  kept = @moved.value
-  answer = @store.change(works => {
-    works = newest_of(works, kept)
-    make_change(edit works)
-  })
-
-  // The game itself has first call on the room.
-  if @store.has_failed { @moved.set(Works()) }
-  answer
-}
-
-// This window's recent moves. A wait isn't one, so nothing is said if that's lost.
-var own_marks: List<Mark> = []
-
-// Protects the change that has just been saved.
-fn keep(mark: Mark, is_wait: Bool = false) {
-  if not @store.has_failed { @moved.set(@store.value) }
-  if not is_wait { @own_marks.push(mark) }
-}
-
-// A move can still be lost to one that's made in another window at the same moment.
-task tell_of_loss {
-  restart on @game.trail
-
-  trail = @game.trail else return
-  if @own_marks.any(mark => trail.has_lost(mark)) {
-    toasts.show(
-      "The game changed in another tab, and your last move here wasn't kept.",
-      kind: :warning,
-      duration: 0s,
-    )
-  }
-
-  @own_marks.retain(mark => trail.latest.has(mark))
-}
-
-// Changes the newest saved game. The page only offers what's allowed, so a refusal means that
-// another tab got there first, or that another machine bought something while a finger was down.
-// Returns what `make_change` did, or none if it was refused.
+// Changes the newest saved game, for the machine on show. Returns what `make_change` did, or none
+// if it was refused.
 fn change<R: Owned>(
   make_change: pure fn(edit Works, Size, Moment) -> R fails Refused,
-  is_wait: Bool = false,
+  kind: ChangeKind = :deed,
 ) -> ignorable R? {
-  (id, now, shown) = (@selected, Clock.now(), @touched else @mint)
-  (answer, is_move, mark) = save(works => {
-    newest = copy works
+  (id, shown) = (@selected, @touched else @mint)
+  (answer, is_move) = saving.save_change(kind, (works, newest, now) => {
     made = make_change(edit works, id, now)
-    check_change(newest.mint, works.mint, shown, id)
-    noted: Mark? = if works == newest { none } else { works.mark(now) }
-    (made, works.mint != newest.mint, noted)
+    check_change(newest, works.mint, shown, id)
+    (made, works.mint != newest)
   }) catch _ {
-    cause = if @mint.workshop.has_clerk() { ", by an order or in" } else { " in" }
-    toasts.show(
-      "The game has just moved on{cause} another tab, so nothing was done.",
-      kind: :warning,
-    )
+    tell_of_refusal()
     @touched = none
     return none
   }
-
-  if mark is some(noted) { keep(noted, is_wait: is_wait) }
 
   // A touch's terms are for one move, whether that's made or refused.
   if is_move { @touched = none }
@@ -146,6 +90,13 @@ fn change<R: Owned>(
 // A machine can always be held or started, but nothing is spent on terms that weren't shown.
 fn check_change(newest: Mint, changed: Mint, shown: Mint, id: Size) {
   if changed != newest and not newest.offers_same(shown, id) { fail Refused {} }
+}
+
+// The page only offers what's allowed, so a refusal means that another tab got there first, or that
+// another machine bought something while a finger was down.
+fn tell_of_refusal() {
+  cause = if @mint.workshop.has_clerk() { ", by an order or in" } else { " in" }
+  toasts.show("The game has just moved on{cause} another tab, so nothing was done.", kind: :warning)
 }
 
 // A change that sets the machine's motor. It ends a pause first, or the beats that the choice took
@@ -183,14 +134,14 @@ fn presses_before(time: Moment) -> Bool {
 
 fn begin_wait() {
   if @is_running {
-    change((works, id, now) => works.linger(id, now), is_wait: true)
+    change((works, id, now) => works.linger(id, now), kind: :wait)
   }
 }
 
 fn extend_wait() {
   until = max(@waits_until, Clock.now() + wait_after_lift)
   if presses_before(until) {
-    change((works, id, _) => works.put_off(id, until), is_wait: true)
+    change((works, id, _) => works.put_off(id, until), kind: :wait)
   }
 }
 
@@ -269,7 +220,7 @@ pub fn set_foreman(is_on: Bool) { change((works, id, _) => works.set_foreman(id,
 pub fn begin_choice() -> Bool {
   if @paused is not none { return false }
   if @is_running {
-    change((works, id, now) => works.pause(id, now), is_wait: true)
+    change((works, id, now) => works.pause(id, now), kind: :wait)
   }
 
   pause_as_due()
@@ -287,7 +238,7 @@ pub fn end_choice() {
   // The player may have come to an offer since the choice began.
   until = @waits_until
   if @paused is not none {
-    change((works, _, now) => works.resume(ending, now, until), is_wait: true)
+    change((works, _, now) => works.resume(ending, now, until), kind: :wait)
   }
 
   @pause = none
@@ -312,13 +263,7 @@ pub fn toggle_motor() {
 }
 
 pub fn erase() {
-  now = Clock.now()
-  mark = save(works => {
-    works = erased(works)
-    works.mark(now)
-  })
-
-  keep(mark)
+  saving.save_change(:erasure, (works, _, _) => works = erased(works))
 }
 
 // The chosen machine is gone if the game has been erased, in this tab or another.
@@ -359,17 +304,17 @@ task keep_time {
 
     skipped: Size? = if @is_gripped { @selected } else { @paused }
     began = Clock.monotonic()
-    if @game.is_due(now, skipped: skipped) or is_overwritten(@store.value, @moved.value) {
-      slice = save(works => works.run_until(now, skipped: skipped, effort: effort))
+    if saving.works.is_due(now, skipped: skipped) or saving.needs_repair() {
+      slice = saving.save(works => works.run_until(now, skipped: skipped, effort: effort))
       tally = tally?.plus(slice)
     }
 
-    is_behind = @game.is_due(now, skipped: skipped)
+    is_behind = saving.works.is_due(now, skipped: skipped)
     if is_behind {
       effort = next_effort(effort, Clock.monotonic() - began, now - awaited)
     }
 
-    owed = @game.owed(now, @paused)
+    owed = saving.works.owed(now, @paused)
     report_owed(owed, is_behind, now)
     if tally is some(total) and owed == 0 {
       if total.presses >= presses_worth_telling {
