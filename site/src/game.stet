@@ -1,23 +1,18 @@
 // The game in progress, which is saved in the browser after every move.
 import widgets/toasts
-import ./clockwork { OwnMove, Pause, Tally, Works, erased, least_effort, linger_time }
+import ./clockwork { OwnMove, Pause, Tally, Works, erased, least_effort }
 import ./forecast { look_ahead }
 import ./mint { Mint, Move, Refused }
 import ./orders { Orders }
 import ./saving { ChangeKind }
 import ./seeds { Seed }
+import ./waits
 import ./wording
 import ./workshop { Upgrade }
 
 // A shorter absence, or one that brings fewer presses, isn't worth a word of welcome.
 const absence_worth_telling = 10s
 const presses_worth_telling = 25
-
-// A machine waits this long after a finger lifts, since its click may come later.
-const wait_after_lift = 2s
-
-// A wait is saved no more often than this while the pointer moves or stays down.
-const renewal_time = 500ms
 
 // A catch-up works for about this long at a time, and then lets the page draw and answer clicks.
 const slice_time = 100ms
@@ -56,34 +51,25 @@ pub fn runs(id: Size) -> Bool { @drives[id].motor is :running(_) and @paused != 
 // What the machine on show would do on its next beat.
 pub fn next_move() -> OwnMove { saving.works.own_move(@selected) }
 
-// Whether a finger or the mouse button is down in a place where the machine waits.
-var is_gripped = false
-
-// The game as it was when that came down, until its click has had time to come.
-var touched: Mint? = none
-
-// The end of the wait that the player's latest touch, move or focus has earned.
-var waits_until = Moment.epoch()
-
 // Changes the newest saved game, for the machine on show. Returns what `make_change` did, or none
 // if it was refused.
-fn change<R: Owned>(
+pub fn change<R: Owned>(
   make_change: pure fn(edit Works, Size, Moment) -> R fails Refused,
   kind: ChangeKind = :deed,
 ) -> ignorable R? {
-  (id, shown) = (@selected, @touched else @mint)
+  (id, shown) = (@selected, waits.touched else @mint)
   (answer, is_move) = saving.save_change(kind, (works, newest, now) => {
     made = make_change(edit works, id, now)
     check_change(newest, works.mint, shown, id)
     (made, works.mint != newest)
   }) catch _ {
     tell_of_refusal()
-    @touched = none
+    waits.forget_touch()
     return none
   }
 
   // A touch's terms are for one move, whether that's made or refused.
-  if is_move { @touched = none }
+  if is_move { waits.forget_touch() }
   answer
 }
 
@@ -109,7 +95,10 @@ fn steer(make_change: pure fn(edit Works, Size, Moment) fails Refused) {
   })
 }
 
-pub fn select(id: Size) { (@chosen, @touched) = (id, none) }
+pub fn select(id: Size) {
+  @chosen = id
+  waits.forget_touch()
+}
 
 pub fn play(move: Move) {
   steer((works, id, now) => { _ = works.play(id, move, now) })
@@ -126,76 +115,6 @@ pub fn swap(first: Size, second: Size) {
 
 pub fn press_ahead(presses: Int) {
   steer((works, id, now) => works.press_ahead(id, presses, now))
-}
-
-fn presses_before(time: Moment) -> Bool {
-  @is_running and @drive.motor is :running(due) and due < time
-}
-
-fn begin_wait() {
-  if @is_running {
-    change((works, id, now) => works.linger(id, now), kind: :wait)
-  }
-}
-
-fn extend_wait() {
-  until = max(@waits_until, Clock.now() + wait_after_lift)
-  if presses_before(until) {
-    change((works, id, _) => works.put_off(id, until), kind: :wait)
-  }
-}
-
-// The machine waits for a player who has come to a control, so that it doesn't change under them.
-pub fn linger() {
-  @waits_until = Clock.now() + linger_time
-  if not @is_gripped { begin_wait() }
-}
-
-// The same for a pointer that moves, which happens too often to save each time.
-pub fn follow_pointer() {
-  @waits_until = Clock.now() + linger_time
-  if @is_running and not @is_gripped { renew_wait() }
-}
-
-action renew_wait() {
-  skip if running
-
-  begin_wait()
-  await sleep(renewal_time)
-}
-
-pub fn grip() {
-  forget_touch.stop()
-  if not @is_gripped { @touched = @mint }
-  linger()
-  @is_gripped = true
-}
-
-pub fn let_go() {
-  if not @is_gripped { return }
-  @is_gripped = false
-  extend_wait()
-  forget_touch()
-}
-
-action forget_touch() {
-  restart if running
-
-  await sleep(wait_after_lift / 2)
-  @touched = none
-}
-
-// Other tabs can't see the finger, so this keeps the saved time of the next press ahead of them.
-task wait_for_lift {
-  run while @is_gripped
-  restart on @selected, @is_running, @machine.run, @machine.steps
-
-  // A key may have run, pressed or shown this machine since the finger came down.
-  if presses_before(Clock.now() + wait_after_lift) { begin_wait() }
-  loop {
-    await sleep(renewal_time)
-    extend_wait()
-  }
 }
 
 pub fn melt(seed: Seed?) { steer((works, id, now) => works.melt(id, seed, now)) }
@@ -224,7 +143,7 @@ pub fn begin_choice() -> Bool {
   }
 
   pause_as_due()
-  @waits_until = Moment.epoch()
+  waits.forget_earned_wait()
   @pause is not none
 }
 
@@ -236,7 +155,7 @@ pub fn end_choice() {
   ending = @pause else return
 
   // The player may have come to an offer since the choice began.
-  until = @waits_until
+  until = waits.earned_until
   if @paused is not none {
     change((works, _, now) => works.resume(ending, now, until), kind: :wait)
   }
@@ -302,7 +221,7 @@ task keep_time {
       (tally, effort) = (tally else Tally {}, least_effort)
     }
 
-    skipped: Size? = if @is_gripped { @selected } else { @paused }
+    skipped: Size? = if waits.is_gripped { @selected } else { @paused }
     began = Clock.monotonic()
     if saving.works.is_due(now, skipped: skipped) or saving.needs_repair() {
       slice = saving.save(works => works.run_until(now, skipped: skipped, effort: effort))

@@ -3,6 +3,7 @@ import icons { Icon }
 import ../game
 import ../machine { gems_for }
 import ../swapping
+import ../waits
 import ../wording
 import ./waiting { WaitingArea, WaitingButton }
 
@@ -28,7 +29,7 @@ pub view Controls() {
         class="absorb"
         disabled={@absorbed is none}
         on.click={if event.click_count < 2 { game.play(:absorb) }}
-        on.pointermove={game.follow_pointer()}
+        on.pointermove={waits.follow_pointer()}
       >
         <Icon name={icons.magnet}/>
         "Absorb"

@@ -3,6 +3,7 @@ import ../forecast { Stage }
 import ../game
 import ../machine { gems_for }
 import ../shop { Ware, can_leave_palindrome }
+import ../waits
 import ../wording
 import ./waiting { WaitingArea, WaitingButton }
 
@@ -17,7 +18,7 @@ pub view ForecastPanel() {
   live scale = max(@stages.map(stage => stage.carry_count()).max() else 0, game.mint.absorbers) + 1
 
   <WaitingArea>
-    <section class="panel forecast" aria-label="Forecast" on.pointermove={game.follow_pointer()}>
+    <section class="panel forecast" aria-label="Forecast" on.pointermove={waits.follow_pointer()}>
       <header>
         <h2>"Forecast"</h2>
         <p class="verdict" class.found={game.forecast.verdict is :palindrome_in(_)}>

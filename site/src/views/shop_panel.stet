@@ -5,6 +5,7 @@ import ../game
 import ../machine { gems_for }
 import ../number { Number }
 import ../shop { Deal, Terms, Ware, deal_for }
+import ../waits
 import ../wording
 import ./waiting { WaitingArea, WaitingButton }
 
@@ -16,7 +17,7 @@ table describe(ware: Ware) -> Str {
 
 pub view ShopPanel() {
   <WaitingArea>
-    <section class="panel shop" aria-label="Shop" on.pointermove={game.follow_pointer()}>
+    <section class="panel shop" aria-label="Shop" on.pointermove={waits.follow_pointer()}>
       <header>
         <h2>"Shop"</h2>
         <p>"Paid in coins, out of this balance"</p>

@@ -1,13 +1,9 @@
 // What tells the machine on show that a player is weighing up an offer, a row or an absorb.
-import ../game
+import ../waits { Pointer }
 
-type Pointer = mouse | finger(Int)
-
-fn Pointer.of(event: PointerEvent) -> Pointer {
+fn pointer_of(event: PointerEvent) -> Pointer {
   if event.touch { :finger(event.id) } else { :mouse }
 }
-
-var pointers_down: List<Pointer> = []
 
 // The machine waits while a finger or the mouse button is down on this. Its children follow the
 // pointer themselves, since an element that heard both would capture it, and spoil their clicks.
@@ -16,24 +12,17 @@ pub view WaitingArea(children: view()) {
 }
 
 fn press_down(event: PointerEvent) {
-  if event.button != 0 { return }
-  @pointers_down.push(Pointer.of(event))
-  game.grip()
+  if event.button == 0 { waits.grip(pointer_of(event)) }
 }
 
 // A pointer may lift anywhere, so the whole page listens for this.
-pub fn lift(event: PointerEvent) { release(Pointer.of(event)) }
-
-fn release(pointer: Pointer) {
-  @pointers_down.retain(other => other != pointer)
-  if @pointers_down.is_empty() { game.let_go() }
-}
+pub fn lift(event: PointerEvent) { waits.lift(pointer_of(event)) }
 
 // The page doesn't hear the mouse button come up in its margins, or over the browser's menu.
 task release_mouse {
   loop {
     await Window.wait_for(["mouseup", "contextmenu"])
-    release(:mouse)
+    waits.lift(:mouse)
   }
 }
 
@@ -41,8 +30,7 @@ task release_mouse {
 task release_all {
   loop {
     await Window.wait_for(["blur", "visibilitychange"])
-    @pointers_down.clear()
-    game.let_go()
+    waits.lift_all()
   }
 }
 
@@ -51,7 +39,7 @@ pub view WaitingButton(children: view(), ...button) {
   // The focus has only gone to a dialog or another window, and will come back by itself.
   var is_away = false
 
-  <button on.focus={if not @is_away { game.linger() }} on.blur={@is_away = is_focus_lent()} ...>
+  <button on.focus={if not @is_away { waits.linger() }} on.blur={@is_away = is_focus_lent()} ...>
     children()
   </button>
 }
