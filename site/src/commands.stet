@@ -1,6 +1,7 @@
 // What the keyboard can do.
 import widgets/shortcuts { Command }
 import ./game
+import ./moves
 import ./swapping
 
 pub type Action = press | toggle_motor | absorb | next_machine | cancel_swap | help
@@ -25,9 +26,9 @@ pub fn hear(key: KeyEvent) {
   // Holding P down cranks the machine, but no other key should repeat.
   if key.repeat and wanted != :press { return }
   match wanted {
-    :press => game.play(:press)
-    :toggle_motor => game.toggle_motor()
-    :absorb => if game.mint.absorbed(game.stage) is not none { game.play(:absorb) }
+    :press => moves.play(:press)
+    :toggle_motor => moves.toggle_motor()
+    :absorb => if game.mint.absorbed(game.stage) is not none { moves.play(:absorb) }
     :next_machine => game.select((game.selected + 1) % game.mint.machines.size)
     :cancel_swap => swapping.cancel()
     :help => show_help(true)

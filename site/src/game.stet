@@ -1,14 +1,12 @@
 // The game in progress, which is saved in the browser after every move.
 import widgets/toasts
-import ./clockwork { OwnMove, Pause, Tally, Works, erased, least_effort }
+import ./choices
+import ./clockwork { OwnMove, Tally, Works, erased, least_effort }
 import ./forecast { look_ahead }
-import ./mint { Mint, Move, Refused }
-import ./orders { Orders }
+import ./mint { Mint, Refused }
 import ./saving { ChangeKind }
-import ./seeds { Seed }
 import ./waits
 import ./wording
-import ./workshop { Upgrade }
 
 // A shorter absence, or one that brings fewer presses, isn't worth a word of welcome.
 const absence_worth_telling = 10s
@@ -37,16 +35,7 @@ pub live range = @mint.workshop.range()
 pub live forecast = look_ahead(@balance, @range)
 pub live stage = @forecast.stages[0]
 
-// The machine that has stopped for a picked digit, the question about melting or its orders.
-var pause: Pause? = none
-
-live paused: Size? = if @pause is some(pause) and saving.works.is_paused(pause) {
-  pause.id
-} else {
-  none
-}
-
-pub fn runs(id: Size) -> Bool { @drives[id].motor is :running(_) and @paused != id }
+pub fn runs(id: Size) -> Bool { @drives[id].motor is :running(_) and choices.paused != id }
 
 // What the machine on show would do on its next beat.
 pub fn next_move() -> OwnMove { saving.works.own_move(@selected) }
@@ -85,100 +74,9 @@ fn tell_of_refusal() {
   toasts.show("The game has just moved on{cause} another tab, so nothing was done.", kind: :warning)
 }
 
-// A change that sets the machine's motor. It ends a pause first, or the beats that the choice took
-// would count as owed.
-fn steer(make_change: pure fn(edit Works, Size, Moment) fails Refused) {
-  ending = @pause
-  change((works, id, now) => {
-    if ending is some(pause) { works.resume(pause, now, now) }
-    make_change(edit works, id, now)
-  })
-}
-
 pub fn select(id: Size) {
   @chosen = id
   waits.forget_touch()
-}
-
-pub fn play(move: Move) {
-  steer((works, id, now) => { _ = works.play(id, move, now) })
-}
-
-// A swap holds the machine for the run, unless the player has chosen Run since the pick.
-pub fn swap(first: Size, second: Size) {
-  holds = @pause is not none
-  steer((works, id, now) => {
-    if holds { works.hold_for_run(id, now) }
-    _ = works.play(id, :swap(first, second), now)
-  })
-}
-
-pub fn press_ahead(presses: Int) {
-  steer((works, id, now) => works.press_ahead(id, presses, now))
-}
-
-pub fn melt(seed: Seed?) { steer((works, id, now) => works.melt(id, seed, now)) }
-
-// An upgrade may set a motor, but a machine that has stopped for a picked digit stays stopped.
-pub fn upgrade(upgrade: Upgrade) {
-  picking = @pause
-  was_paused = change((works, _, now) => {
-    is_paused = picking is some(pause) and works.is_paused(pause)
-    works.upgrade(upgrade, now)
-    is_paused
-  })
-
-  if was_paused == true { pause_as_due() }
-}
-
-pub fn set_orders(orders: Orders) { change((works, id, _) => works.set_orders(id, orders)) }
-
-pub fn set_foreman(is_on: Bool) { change((works, id, _) => works.set_foreman(id, is_on)) }
-
-// Stops the machine on show until `end_choice`. Returns false if it had stopped already.
-pub fn begin_choice() -> Bool {
-  if @paused is not none { return false }
-  if @is_running {
-    change((works, id, now) => works.pause(id, now), kind: :wait)
-  }
-
-  pause_as_due()
-  waits.forget_earned_wait()
-  @pause is not none
-}
-
-fn pause_as_due() {
-  @pause = if @drive.motor is :running(due) { Pause { id: @selected, due } } else { none }
-}
-
-pub fn end_choice() {
-  ending = @pause else return
-
-  // The player may have come to an offer since the choice began.
-  until = waits.earned_until
-  if @paused is not none {
-    change((works, _, now) => works.resume(ending, now, until), kind: :wait)
-  }
-
-  @pause = none
-}
-
-// How often the page has been hidden. A pick or a question goes whenever this changes.
-pub var times_hidden = 0
-
-// The pause is just forgotten, as it is when the page closes, so the machine makes up its presses
-// since the choice began.
-task end_choice_on_hiding {
-  loop {
-    await Window.wait_for(["visibilitychange"])
-    if not Window.is_visible() { (@pause, @times_hidden) = (none, @times_hidden + 1) }
-  }
-}
-
-pub fn toggle_motor() {
-  was_running = @is_running
-  steer((works, id, now) => if was_running { works.hold(id, now) } else { works.start(id, now) })
-  @pause = none
 }
 
 pub fn erase() {
@@ -186,7 +84,7 @@ pub fn erase() {
 }
 
 // The chosen machine is gone if the game has been erased, in this tab or another.
-task drop_choice {
+task forget_lost_machine {
   restart on @selected
 
   @chosen = @selected
@@ -221,7 +119,7 @@ task keep_time {
       (tally, effort) = (tally else Tally {}, least_effort)
     }
 
-    skipped: Size? = if waits.is_gripped { @selected } else { @paused }
+    skipped: Size? = if waits.is_gripped { @selected } else { choices.paused }
     began = Clock.monotonic()
     if saving.works.is_due(now, skipped: skipped) or saving.needs_repair() {
       slice = saving.save(works => works.run_until(now, skipped: skipped, effort: effort))
@@ -233,7 +131,7 @@ task keep_time {
       effort = next_effort(effort, Clock.monotonic() - began, now - awaited)
     }
 
-    owed = saving.works.owed(now, @paused)
+    owed = saving.works.owed(now, choices.paused)
     report_owed(owed, is_behind, now)
     if tally is some(total) and owed == 0 {
       if total.presses >= presses_worth_telling {

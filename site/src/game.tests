@@ -3,6 +3,7 @@
 import json
 import test_tabs { BrowserTab, css, open_blank_tab, open_tab, wait }
 import ./helpers { balance, coins, fast_machines, gems, mint_at, open_game, struck }
+import ./workshop { Upgrade }
 
 with test_tabs
 

@@ -1,6 +1,8 @@
 // A swap takes two clicks, and this is what's remembered between them.
+import ./choices
 import ./forecast { Stage }
 import ./game
+import ./moves
 
 // What swapping the picked digit with another would do.
 pub type Hint = palindrome | carries(change: Int)
@@ -10,7 +12,7 @@ pub live swaps_left = game.mint.swaps_left(game.selected)
 
 // A pick belongs to one step of one run, so it lapses as soon as anything else moves the balance.
 task drop_pick {
-  restart on game.machine.id, game.machine.run, game.machine.steps, game.times_hidden
+  restart on game.machine.id, game.machine.run, game.machine.steps, choices.times_hidden
 
   cancel()
 }
@@ -25,17 +27,17 @@ pub fn hint_for(place: Size) -> Hint? {
 pub fn choose(place: Size) {
   match @picked {
     none => {
-      _ = game.begin_choice()
+      _ = choices.begin()
       @picked = place
     }
     some(first) => {
-      if first != place { game.swap(first, place) }
+      if first != place { moves.swap(first, place) }
       cancel()
     }
   }
 }
 
 pub fn cancel() {
-  if @picked is not none { game.end_choice() }
+  if @picked is not none { choices.end() }
   @picked = none
 }

@@ -2,6 +2,7 @@
 import icons { Icon }
 import ../game
 import ../machine { gems_for }
+import ../moves
 import ../swapping
 import ../waits
 import ../wording
@@ -11,11 +12,11 @@ pub view Controls() {
   live absorbed = game.mint.absorbed(game.stage)
 
   <div class="controls">
-    <button class="primary press" on.click={game.play(:press)}>
+    <button class="primary press" on.click={moves.play(:press)}>
       <Icon name={icons.stamp}/>
       "Press"
     </button>
-    <button class="motor" on.click={game.toggle_motor()}>
+    <button class="motor" on.click={moves.toggle_motor()}>
       if game.is_running {
         <Icon name={icons.pause}/>
         "Hold"
@@ -28,7 +29,7 @@ pub view Controls() {
       <WaitingButton
         class="absorb"
         disabled={@absorbed is none}
-        on.click={if event.click_count < 2 { game.play(:absorb) }}
+        on.click={if event.click_count < 2 { moves.play(:absorb) }}
         on.pointermove={waits.follow_pointer()}
       >
         <Icon name={icons.magnet}/>
@@ -41,7 +42,7 @@ pub view Controls() {
           type="checkbox"
           role="switch"
           checked={game.drive.uses_foreman}
-          on.change={game.set_foreman(checked)}
+          on.change={moves.set_foreman(checked)}
         />
         "Foreman"
       </label>

@@ -2,6 +2,7 @@
 import ../forecast { Stage }
 import ../game
 import ../machine { gems_for }
+import ../moves
 import ../shop { Ware, can_leave_palindrome }
 import ../waits
 import ../wording
@@ -50,7 +51,7 @@ view Row(presses: Int, stage: Stage, scale: Int) {
     class="plain stage"
     class.palindrome={@is_palindrome}
     disabled={presses == 0}
-    on.click={if event.click_count < 2 { game.press_ahead(presses) }}
+    on.click={if event.click_count < 2 { moves.press_ahead(presses) }}
   >
     <span class="when">
       if presses == 0 { "Now" } else { "+{presses}" }

@@ -2,6 +2,7 @@
 import icons { Icon }
 import widgets/dialog
 import ../game
+import ../moves
 import ../question { question }
 import ../seeds { SeedProblem, read_digits, read_seed }
 import ../wording
@@ -28,7 +29,7 @@ view MeltDialog(on.close) {
       return
     }
 
-    game.melt(seed)
+    moves.melt(seed)
     on.close()
   }
 

@@ -1,6 +1,7 @@
 // The form in which a machine's orders are edited together.
 import widgets/dialog
 import ../game
+import ../moves
 import ../order_form { BadEntry, Draft, Field, Problem }
 import ../orders { lowest_limit }
 import ../shop { max_machines }
@@ -18,7 +19,7 @@ pub view OrdersDialog(on.close) {
       return
     }
 
-    game.set_orders(orders)
+    moves.set_orders(orders)
     on.close()
   }
 

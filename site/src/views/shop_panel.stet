@@ -3,6 +3,7 @@ import icons { Icon }
 import ../forecast { look_ahead }
 import ../game
 import ../machine { gems_for }
+import ../moves
 import ../number { Number }
 import ../shop { Deal, Terms, Ware, deal_for }
 import ../waits
@@ -93,7 +94,7 @@ view Offer(ware: Ware, terms: Terms, deal: Deal, label: Str) {
   <WaitingButton
     class="plain offer {terms.name}"
     class.pays={@pays}
-    on.click={if event.click_count < 2 { game.play(:buy(ware, terms)) }}
+    on.click={if event.click_count < 2 { moves.play(:buy(ware, terms)) }}
   >
     <span class="sr-only">"{ware.title}: "</span>
     <strong>{label}</strong>

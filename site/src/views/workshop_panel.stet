@@ -1,6 +1,7 @@
 // The workshop, where gems buy upgrades for the whole mint.
 import icons { Icon }
 import ../game
+import ../moves
 import ../wording
 import ../workshop { Upgrade }
 
@@ -53,7 +54,7 @@ view Bench(upgrade: Upgrade) {
       <button
         aria-label="{upgrade.title} for {wording.gems(rung.cost)}"
         disabled={rung.cost > game.mint.gems()}
-        on.click={if event.click_count < 2 { game.upgrade(upgrade) }}
+        on.click={if event.click_count < 2 { moves.upgrade(upgrade) }}
       >
         <Icon name={icons.gem}/>
         {rung.cost.with_commas()}
