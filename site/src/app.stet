@@ -9,6 +9,7 @@ import ./commands
 import ./game
 import ./mint { keeps_purchases }
 import ./saving
+import ./timekeeping
 import ./views/catching_up { CatchingUp }
 import ./views/every_digit { EveryDigit }
 import ./views/forecast_panel { ForecastPanel }
@@ -25,7 +26,7 @@ import ./wording
 
 // The saved game is only erased after a yes, and no other handler writes over it.
 claim before game.erase() { dialog.confirm returned true }
-claim never uses Storage.set except [game.change, game.erase, game.keep_time]
+claim never uses Storage.set except [game.change, game.erase, timekeeping.keep_time]
 
 // Whatever code is passed to `game.change`, it can't take back a purchase, or bring back a run so
 // that it could pay again.

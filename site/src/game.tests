@@ -88,14 +88,6 @@ test "every control still works when another tab has only pressed another machin
   expect saved(tab).mint != newest and saved(tab).mint.machines[1] == newest.machines[1]
 }
 
-test "a slice is sized to last a tenth of a second, or half of what it takes to draw" {
-  expect next_effort(4_000_000, 400ms, 20ms) == 1_000_000
-  expect next_effort(4_000_000, 80ms, 20ms) == 5_000_000
-  expect next_effort(4_000_000, 400ms, 600ms) == 3_000_000
-  expect next_effort(4_000_000, 0s, 5s) == 8_000_000
-  expect next_effort(4_000_000, 1m, -1h) == least_effort
-}
-
 // A browser has no lock on its storage. So another window can read the game, make a slice of its
 // presses, and then save over whatever this one has done meanwhile.
 fn save_slice_of(tab: BrowserTab, take works: Works, is_heard: Bool = true) {
