@@ -98,13 +98,13 @@ test "an ordered purchase comes before the foreman's absorb" {
 test "each ordered move uses one stored press" {
   later = Moment.epoch() + 1h
   var lucky = running(mint_under(Orders { absorbers: 2, limit: 12, start: coins("89") }))
-  expect lucky.run_until(later) == Tally { presses: 300, gems: 3758, absorbers: 2 }
+  expect lucky.run_until(later) == Tally { moves: 300, gems: 3758, absorbers: 2 }
   expect struck(lucky)[..2] == [("66", 2), ("616", 12)] and struck(lucky).size == 14
   for coin in struck(lucky)[2..] { expect coin == ("8813200023188", 312) }
   expect state(lucky) == (15, "173437", 7, 3758)
 
   var stubborn = running(mint_under(Orders { absorbers: 2, limit: 8, start: coins("196") }))
-  expect stubborn.run_until(later) == Tally { presses: 300, gems: 11, absorbers: 2, melts: 29 }
+  expect stubborn.run_until(later) == Tally { moves: 300, gems: 11, absorbers: 2, melts: 29 }
   expect state(stubborn) == (32, "94039", 6, 11) and not stubborn.is_due(later)
 }
 

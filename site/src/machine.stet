@@ -1,10 +1,9 @@
 // One machine, and the run that it's on. This is the only place where gems are made.
 import json { Json }
+import ./count { Count }
 import ./number { Number, shorter_is_less }
 import ./orders { Orders }
 import ./seeds { Seed, seed_for }
-
-pub type Count = Int where it >= 0
 
 // What a step was made by.
 pub type Cause = press | absorbers | swap | purchase

@@ -1,7 +1,8 @@
 // Medals, which double as the tutorial: the page always points at the first that hasn't been won.
 // They pay nothing, since only a palindrome does.
 import json { Json }
-import ./machine { Bonus, Cause, Count }
+import ./count { Count }
+import ./machine { Bonus, Cause }
 import ./mint { Mint }
 import ./shop
 import ./workshop { Upgrade }

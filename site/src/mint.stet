@@ -1,7 +1,8 @@
 // The whole mint: its machines and tools, and every move that a player can make with them.
 import json { Json }
+import ./count { Count }
 import ./forecast { Stage }
-import ./machine { Bonus, Count, Machine, pays_once }
+import ./machine { Bonus, Machine, pays_once }
 import ./number { Number, worth }
 import ./orders { Orders }
 import ./seeds { Seed }

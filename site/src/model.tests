@@ -366,9 +366,9 @@ fn Game.play(edit self, id: Size, move: Move) {
 fn Game.wait(edit self, tenths: Tenths, stopped: Size? = none) {
   @now += 100ms * tenths
   (gems, owned, melts) = (@model.gems, @model.owned(), @model.melted_by_order)
-  presses = @model.run_until(@now, stopped)
+  moves = @model.run_until(@now, stopped)
   expect @works.run_until(@now, skipped: stopped) == Tally {
-    presses,
+    moves,
     gems: @model.gems - gems,
     absorbers: @model.owned()[0] - owned[0],
     swappers: @model.owned()[1] - owned[1],

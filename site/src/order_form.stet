@@ -1,5 +1,5 @@
 // A machine's orders as a player types them, and what can be wrong with those.
-import ./machine { Count }
+import ./count { Count }
 import ./orders { Limit, MachineCount, Orders }
 import ./seeds { Seed, SeedProblem, read_digits, read_seed }
 

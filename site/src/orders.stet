@@ -1,5 +1,5 @@
 // A machine's standing orders, which the Clerk takes.
-import ./machine { Count }
+import ./count { Count }
 import ./number { one_spelling }
 import ./seeds { Seed, seed_after }
 import ./shop { Ware, max_machines }

@@ -1,5 +1,5 @@
 // What coins can buy, and what paying for it leaves behind.
-import ./machine { Count }
+import ./count { Count }
 import ./number {
   Digit, Number, length_bounds, one_spelling, same_worth, shorter_is_less, worth, worth_splits,
 }

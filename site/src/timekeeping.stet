@@ -12,9 +12,9 @@ import ./wording
 const slice_time = 100ms
 const time_between_slices = 16ms
 
-// A shorter absence, or one that brings fewer presses, isn't worth a word of welcome.
+// A shorter absence, or one that brings fewer moves, isn't worth a word of welcome.
 const absence_worth_telling = 10s
-const presses_worth_telling = 25
+const moves_worth_telling = 25
 
 // A catch-up is announced after this long, so that the notice is drawn within a second.
 const catch_up_worth_telling = 750ms
@@ -82,13 +82,13 @@ fn report_progress(is_behind: Bool, now: Moment) {
   }
 
   // A few presses that were put off for the pointer don't begin a catch-up, but do prolong one.
-  if @behind_since is none and (is_behind or owed >= presses_worth_telling) { @behind_since = now }
+  if @behind_since is none and (is_behind or owed >= moves_worth_telling) { @behind_since = now }
   is_long = @behind_since is some(since) and Clock.now() - since >= catch_up_worth_telling
   @presses_owed = if is_long { owed } else { none }
 }
 
 fn welcome() {
   tally = @since_return else return
-  if tally.presses >= presses_worth_telling { toasts.show(wording.welcome(tally), duration: 10s) }
+  if tally.moves >= moves_worth_telling { toasts.show(wording.welcome(tally), duration: 10s) }
   @since_return = none
 }

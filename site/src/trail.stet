@@ -1,6 +1,6 @@
 // The player's latest changes to a game. Windows share a save with no lock on it, and this is how
 // one tells that the save has missed a change.
-import ./machine { Count }
+import ./count { Count }
 
 // More changes than another window could make before this one has heard of the first.
 const trail_length = 32

@@ -81,9 +81,9 @@ pub fn welcome(tally: Tally) -> Text {
 
   if tally.melts > 0 { deeds.push("melted {tally.melts.with_noun("run", "runs")}") }
   work = if deeds.is_empty() {
-    presses(tally.presses)
+    presses(tally.moves)
   } else {
-    tally.presses.with_noun("move", "moves")
+    tally.moves.with_noun("move", "moves")
   }
 
   by_order = if deeds.is_empty() { "" } else { " It {deeds.join(", and ")}." }

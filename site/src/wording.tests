@@ -13,8 +13,8 @@ test "at any range, a forecast that finds nothing says only how far it looked" {
 }
 
 test "the welcome lists only what was done" {
-  tally = Tally { presses: 1200, gems: 1, swappers: 1, machines: 2 }
+  tally = Tally { moves: 1200, gems: 1, swappers: 1, machines: 2 }
   start = "While you were away, the mint made 1,200 moves and paid 1 gem."
   expect welcome(tally) == "{start} It bought 1 swapper and 2 machines."
-  expect welcome(Tally { presses: 1200, gems: 1, melts: 1 }) == "{start} It melted 1 run."
+  expect welcome(Tally { moves: 1200, gems: 1, melts: 1 }) == "{start} It melted 1 run."
 }

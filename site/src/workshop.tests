@@ -20,7 +20,7 @@ test "each ladder climbs through the effects that the game is tuned for" {
   expect ladders.map(it => it.beat().ms()) == [2400, 1800, 1300, 900, 600, 400, 250]
   expect ladders.map(it => it.range()) == [4, 6, 8, 10, 12, 12, 12]
   expect ladders.map(it => it.longest_seed()) == [0, 3, 5, 9, 13, 19, 19]
-  expect ladders.map(it => it.stored_presses()) == [300, 1000, 3000, 10_000, 10_000, 10_000, 10_000]
+  expect ladders.map(it => it.press_capacity()) == [300, 1000, 3000, 10_000, 10_000, 10_000, 10_000]
   expect ladders.map(it => it.has_foreman()) == [false, true, true, true, true, true, true]
   expect ladders.map(it => it.has_clerk()) == [false, true, true, true, true, true, true]
 }
