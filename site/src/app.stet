@@ -4,7 +4,6 @@ import widgets/dialog
 import widgets/toasts
 import widgets/tooltips
 import ./chimes
-import ./clockwork { keeps_runs_ended }
 import ./commands
 import ./game
 import ./mint { keeps_purchases }
@@ -23,6 +22,7 @@ import ./views/sum_board { most_columns }
 import ./views/waiting
 import ./views/workshop_panel { WorkshopPanel }
 import ./wording
+import ./works { keeps_runs_ended }
 
 // The saved game is only erased after a yes, and no other handler writes over it.
 claim before game.erase() { dialog.confirm returned true }

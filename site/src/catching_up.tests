@@ -1,10 +1,10 @@
 // A test's clock stands still while the page works, so the time that passes here is all idle.
 import json
 import test_tabs { BrowserTab, becomes_true, css, open_blank_tab, wait }
-import ./clockwork { Works }
 import ./helpers { balance, fast_machines, mint_at, swollen }
 import ./mint { Mint }
 import ./orders { Orders }
+import ./works { Works }
 
 with test_tabs
 

@@ -1,9 +1,9 @@
 // The machine on show stops while its player makes a choice: a picked digit (swapping.stet), the
 // question about melting or the form for its orders (question.stet).
-import ./clockwork { Pause }
 import ./game
 import ./saving
 import ./waits
+import ./works { Pause }
 
 // The machine that was stopped for the choice, and when it was due.
 pub var pause: Pause? = none

@@ -1,5 +1,6 @@
-import ./clockwork { Tally, Works }
 import ./helpers { coins, counting, mint_under }
+import ./tally { Tally }
+import ./works { Works }
 
 // A machine that was told to run at the epoch.
 fn running(mint: Mint) -> Works {

@@ -1,8 +1,8 @@
 import json
 import test_tabs { BrowserTab, css, open_tab, wait }
-import ./clockwork { Works }
 import ./helpers { balance, gems, mint_at, open_game }
 import ./mint { Mint }
+import ./works { Works }
 
 with test_tabs
 

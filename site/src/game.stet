@@ -1,11 +1,11 @@
 // The game as this window shows it, and the one way for the player to change it.
 import widgets/toasts
 import ./choices
-import ./clockwork { OwnMove, Works, erased }
 import ./forecast { look_ahead }
 import ./mint { Mint, Refused }
 import ./saving { ChangeKind }
 import ./waits
+import ./works { OwnMove, Works, erased }
 
 pub live mint = saving.works.mint
 pub live records = saving.works.records

@@ -1,10 +1,10 @@
 import json
 import test_tabs { BrowserTab, css, open_blank_tab }
-import ./clockwork { Works }
 import ./mint { Mint }
 import ./number { Number }
 import ./orders { Limit, Orders }
 import ./sum { add_reversal }
+import ./works { Works }
 import ./workshop { Upgrade, Workshop }
 
 pub fn coins(text: Str) -> Number { Number.parse(text) else panic("{text} isn't a number") }

@@ -4,12 +4,13 @@
 import big
 import json
 import random
-import ./clockwork { Pause, Tally, Works }
 import ./helpers { coins, mint_at }
 import ./mint { Move }
 import ./orders { Orders }
 import ./seeds { seed_for }
 import ./shop { Terms, Ware }
+import ./tally { Tally }
+import ./works { Pause, Works }
 import ./workshop { Upgrade }
 
 fn backward(text: Str) -> Text { text.bytes.reversed().utf8_lossy() }

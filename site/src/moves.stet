@@ -1,10 +1,10 @@
 // What the player's controls do to the game. A move is made on the machine on show.
 import ./choices
-import ./clockwork { Works }
 import ./game
 import ./mint { Move, Refused }
 import ./orders { Orders }
 import ./seeds { Seed }
+import ./works { Works }
 import ./workshop { Upgrade }
 
 pub fn play(move: Move) {

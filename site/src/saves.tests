@@ -1,8 +1,8 @@
 // A game as the page saves it. Players have these in their browsers, so it has to go on reading.
 import json
-import ./clockwork { Works }
 import ./helpers { coins }
 import ./mint { ledger_size }
+import ./works { Works }
 
 // The first machine has bought a second with a tip, and that one has made a swap and been held.
 const saved = """

@@ -3,9 +3,9 @@
 // change therefore leaves a spare copy of the game, which no clock writes to.
 import storage
 import widgets/toasts
-import ./clockwork { Works, is_overwritten, newest_of }
 import ./mint { Mint }
 import ./trail { Mark }
+import ./works { Works, is_overwritten, newest_of }
 
 live store = storage.slot("mint", Works(), shows_notice: false)
 live spare = storage.slot("mint-moved", Works(), shows_notice: false)

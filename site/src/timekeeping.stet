@@ -2,11 +2,12 @@
 // tells the player how a catch-up is going.
 import widgets/toasts
 import ./choices
-import ./clockwork { Tally, least_effort }
 import ./game
 import ./saving
+import ./tally { Tally }
 import ./waits
 import ./wording
+import ./works { least_effort }
 
 // A catch-up works for about this long at a time, and then lets the page draw and answer clicks.
 const slice_time = 100ms

@@ -1,8 +1,8 @@
 // The machine on show waits for a player who has come to a control, so that the control doesn't
 // change under them. views/waiting.stet says where that happens, and passes on the events.
-import ./clockwork { linger_time }
 import ./game
 import ./mint { Mint }
+import ./works { linger_time }
 
 // A machine waits this long after a finger lifts, since its click may come later.
 const wait_after_lift = 2s

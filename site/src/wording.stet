@@ -1,5 +1,5 @@
 // How numbers are put into words on the page.
-import ./clockwork { Tally }
+import ./tally { Tally }
 import ./forecast { Verdict }
 import ./number { Number }
 import ./orders { Orders }

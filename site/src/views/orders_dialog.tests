@@ -1,11 +1,11 @@
 import json
 import test_tabs { BrowserTab, css, open_tab, role, wait }
-import ../clockwork { Works }
 import ../helpers {
   balance, coins, counting, fast_machines, gems, mint_at, mint_under, open_game, open_running, run,
   steps,
 }
 import ../orders { Orders }
+import ../works { Works }
 
 with test_tabs
 

@@ -1,8 +1,8 @@
 // The machine on show waits for a player who's weighing up an offer, a row or an absorb.
 import json
 import test_tabs { BrowserTab, css, open_tab, wait }
-import ../clockwork { Works }
 import ../helpers { balance, fast_machines, gems, mint_at, open_running, steps, struck }
+import ../works { Works }
 
 with test_tabs
 
