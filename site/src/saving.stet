@@ -4,8 +4,7 @@
 import storage
 import widgets/toasts
 import ./mint { Mint }
-import ./trail { Mark }
-import ./works { Works, is_overwritten, newest_of }
+import ./works { Mark, Works, is_overwritten, newest_of }
 
 live store = storage.slot("mint", Works(), shows_notice: false)
 live spare = storage.slot("mint-moved", Works(), shows_notice: false)
