@@ -66,8 +66,7 @@ pub spec fn keeps_runs_ended(before: Mint, after: Mint) -> Bool {
   }
 }
 
-// allow(unread): The methods that claim this are all in the parts.
-spec fn is_record_true(works: Works) -> Bool {
+internal spec fn is_record_true(works: Works) -> Bool {
   every machine in works.mint.machines {
     machine.balance.digits.size <= works.records.longest_balance
   }
@@ -79,8 +78,7 @@ spec fn keeps_holds(before: Works, after: Works) -> Bool {
   }
 }
 
-// allow(unread): The methods that claim this are all in the parts.
-spec fn keeps_motors(before: Works, after: Works) -> Bool {
+internal spec fn keeps_motors(before: Works, after: Works) -> Bool {
   every id in 0..max_machines {
     match before.drives[id].motor {
       :running(_) => after.drives[id].motor is :running(_)
@@ -89,8 +87,7 @@ spec fn keeps_motors(before: Works, after: Works) -> Bool {
   }
 }
 
-// allow(unread): The methods that claim this are all in the parts.
-spec fn keeps_foremen(before: Works, after: Works) -> Bool {
+internal spec fn keeps_foremen(before: Works, after: Works) -> Bool {
   every id in 0..max_machines {
     after.drives[id].uses_foreman == before.drives[id].uses_foreman
   }

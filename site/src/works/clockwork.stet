@@ -17,6 +17,9 @@ pub fn Works.is_due(self, now: Moment, skipped: Size? = none) -> Bool {
   false
 }
 
+// A machine's next press is at `time` or before. One that's due because the clock was set back
+// isn't ready until `gather_backlogs` has brought its press forward. After that, the two mean the
+// same.
 spec fn Works.is_ready(self, id: Int, time: Moment, skipped: Size?) -> Bool {
   skipped != id and @drives.get(id)?.motor is some(:running(due)) and due <= time
 }
@@ -45,7 +48,8 @@ pub fn Works.run_until(
   // Nothing is bought or melted behind the player's back, and what's done is reported truly.
   claim buys_only_as_ordered(old @mint, @mint) and is_tally_true(old @mint, @mint, result)
   spec has_no_orders = every machine in old @mint.machines { machine.orders == Orders {} }
-  claim if has_no_orders { buys_nothing(old @mint, @mint) and Mint.melt never called }
+  claim if has_no_orders { buys_nothing(old @mint, @mint) }
+  claim before Mint.melt(_, _, _) { not has_no_orders }
 
   // A machine only presses, absorbs by its foreman, or makes a purchase that its own orders ask for
   // and that pays.
@@ -86,10 +90,7 @@ pub fn Works.run_until(
   @gather_backlogs(now, skipped)
   var tally = Tally {}, spent = 0
   while spent < effort {
-    invariant buys_only_as_ordered(old @mint, @mint) and keeps_holds(old self, self)
-    invariant is_tally_true(old @mint, @mint, tally)
-    invariant if has_no_orders { Mint.melt never called }
-    invariant only_due_have_moved(old self, self, old @mint.machines.size, now, skipped)
+    invariant is_sound_so_far(old self, self, tally, now, skipped)
 
     // If anything was due, there has been a move or a machine is ready for one.
     invariant (tally.moves > 0 or (tally.moves == 0 and spent == 0))
@@ -99,17 +100,16 @@ pub fn Works.run_until(
     end = @round_ends(now, skipped) else break
     count = @mint.machines.size
     for id in 0..count {
-      // As in the outer loop, but a machine that's ready has yet to have its turn in this round.
-      invariant buys_only_as_ordered(old @mint, @mint) and keeps_holds(old self, self)
-      invariant is_tally_true(old @mint, @mint, tally)
-      invariant if has_no_orders { Mint.melt never called }
-      invariant only_due_have_moved(old self, self, old @mint.machines.size, now, skipped)
+      invariant is_sound_so_far(old self, self, tally, now, skipped)
+
+      // There has been a move, or a machine that's ready has yet to have its turn in this round.
       invariant tally.moves >= 0
         and (tally.moves > 0 or any later in id..count { @is_ready(later, end, skipped) })
 
       :running(due) = @drives[id].motor else continue
       if skipped == id or due > end { continue }
       prove if has_no_orders { @mint.machines[id].orders == Orders {} }
+      prove if id < old @mint.machines.size { (old @drives[id]).is_due(now) }
       spent += @mint.machines[id].balance.length() + effort_per_move
       tally = tally.plus(@take_beat(id, due, now))
     }
@@ -161,6 +161,20 @@ fn Works.gather_backlog(edit self, id: Size, now: Moment) {
   earliest = now - beat * (@mint.workshop.press_capacity() - 1)
   drive.motor = :running(max(min(due, now) - beat * drive.stored, earliest))
   drive.stored = 0
+}
+
+// What holds between any two moves of a slice.
+spec fn is_sound_so_far(
+  before: Works,
+  after: Works,
+  tally: Tally,
+  now: Moment,
+  skipped: Size?,
+) -> Bool {
+  buys_only_as_ordered(before.mint, after.mint)
+    and keeps_holds(before, after)
+    and is_tally_true(before.mint, after.mint, tally)
+    and only_due_have_moved(before, after, before.mint.machines.size, now, skipped)
 }
 
 // No gem has been spent, and no ware has gone past the most that some machine's orders ask for.

@@ -53,24 +53,43 @@ fn Works.take_beat(edit self, id: Size, due: Moment, now: Moment) -> Tally {
   claim result.melts == Int((old self).own_move(id) == :melt)
   claim result.moves == 1 and is_tally_true(old @mint, @mint, result)
 
-  move: Move = match @own_move(id) {
-    :buy(purchase) => :buy(purchase.ware, purchase.terms)
-    :absorb => :absorb
-    :press => :press
-    :melt => {
-      @mint.melt(id, none) catch _ { panic("a machine's own melt was refused") }
-      @records.note(none, @mint.longest_balance())
-      @drives[id].motor = :running(due + @mint.workshop.beat())
-      return Tally { moves: 1, melts: 1 }
-    }
+  // It buys no more than its own orders ask for, and touches no other machine.
+  claim every ware: Ware {
+    @mint.owned(ware) == (old @mint).owned(ware)
+      or ((old @mint.machines[id].orders).wanted(ware) is some(most) and @mint.owned(ware) <= most)
   }
 
-  bonus = @play(id, move, now) catch _ { panic("a machine's own move was refused") }
+  claim leaves_other_drives(old self, self, id)
+  claim every other, machine in old @mint.machines {
+    other == id or @mint.machines[other] == machine
+  }
+
+  move = @own_move(id)
+  bonus: Bonus? = match move {
+    :buy(purchase) => @play(id, :buy(purchase.ware, purchase.terms), now)
+    :absorb => @play(id, :absorb, now)
+    :press => @play(id, :press, now)
+    :melt => {
+      @mint.melt(id, none)
+      @records.note(none, @mint.longest_balance())
+      @drives[id].motor = :running(due + @mint.workshop.beat())
+      none
+    }
+  } catch _ {
+    panic("a machine's own move was refused")
+  }
+
+  tally_of(move, bonus)
+}
+
+fn tally_of(move: OwnMove, bonus: Bonus?) -> Tally {
+  bought: Ware? = if move is :buy(purchase) { purchase.ware } else { none }
   Tally {
     moves: 1,
     gems: bonus?.gems() else 0,
-    absorbers: Int(move is :buy(:absorber, _)),
-    swappers: Int(move is :buy(:swapper, _)),
-    machines: Int(move is :buy(:machine, _)),
+    absorbers: Int(bought == :absorber),
+    swappers: Int(bought == :swapper),
+    machines: Int(bought == :machine),
+    melts: Int(move == :melt),
   }
 }
