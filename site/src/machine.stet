@@ -20,7 +20,7 @@ pub data Bonus {
 pub fn Bonus.gems(self) -> Int { gems_for(@palindrome, @steps) }
 
 // A palindrome is worth a gem for each of its digits, for each step that its run took.
-pub fn gems_for(palindrome: Number, steps: Int) -> Int { palindrome.length() * steps }
+fn gems_for(palindrome: Number, steps: Int) -> Int { palindrome.length() * steps }
 
 pub type Machine {
   pub readonly id: Count,
@@ -180,6 +180,11 @@ pub fn Machine.set_orders(edit self, take orders: Orders) {
   }
 
   @orders = orders
+}
+
+// The gems that this run would pay for a palindrome, if the next step or a later one made it.
+pub fn Machine.prize_for(self, palindrome: Number, steps_ahead: Int = 1) -> Int {
+  gems_for(palindrome, @steps + steps_ahead)
 }
 
 // The bonus that ended the last run, for as long as the new run hasn't taken a step.

@@ -324,8 +324,7 @@ pub fn Mint.melt(edit self, id: Size, seed: Seed?) {
   claim if fails { identical(self, old self) } else { is_melted(old self, id, seed, self) }
   claim @gems() == old @gems()
 
-  if id >= @machines.size { fail Refused {} }
-  if seed is some(chosen) and chosen.length() > @workshop.longest_seed() { fail Refused {} }
+  if id >= @machines.size or not @workshop.can_engrave(seed) { fail Refused {} }
   @machines[id].restart(seed)
 }
 
@@ -349,8 +348,8 @@ pub fn Mint.set_orders(edit self, id: Size, orders: Orders) {
   claim if fails { identical(self, old self) } else { is_ordered(old self, id, orders, self) }
 
   if id >= @machines.size or not @workshop.has_clerk() { fail Refused {} }
-  if orders.start is some(start) and start.length() > @workshop.longest_seed() { fail Refused {} }
-  if orders.count_to is some(last) and last.length() > @workshop.longest_seed() { fail Refused {} }
+  if not @workshop.can_engrave(orders.start) { fail Refused {} }
+  if not @workshop.can_engrave(orders.count_to) { fail Refused {} }
   @machines[id].set_orders(orders)
 }
 

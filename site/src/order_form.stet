@@ -1,4 +1,5 @@
-// A machine's orders as a player types them, and what can be wrong with those.
+// A machine's orders as a player types them, what can be wrong with those, and when to warn of a
+// limit.
 import ./count { Count }
 import ./orders { Limit, MachineCount, Orders }
 import ./seeds { Seed, SeedProblem, read_digits, read_seed }
@@ -62,6 +63,13 @@ pub fn Draft.read(self, longest_seed: Int) -> Orders {
 // Whether a good limit has been typed, and a balance of this length has reached it.
 pub fn Draft.is_limit_reached(self, length: Int) -> Bool {
   (read_limit(@limit) catch _ { none }) is some(limit) and length >= limit
+}
+
+// The limit that a number has reached, as it's typed at the melt question. It needn't be a number
+// that the question would accept.
+pub fn limit_reached_by(typed: Str, orders: Orders) -> Limit? {
+  limit = try orders.limit
+  if (try read_digits(typed)).length() >= limit { limit } else { none }
 }
 
 fn read_count(typed: Str, field: Field) -> Count? {

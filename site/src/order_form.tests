@@ -49,3 +49,11 @@ test "a limit is reached by a balance that's at least that long, whatever else i
   expect [6, 7, 8].map(length => draft.is_limit_reached(length)) == [false, true, true]
   expect not Draft { limit: each("", "5", "x") }.is_limit_reached(9)
 }
+
+test limit_reached_by {
+  "0,12345", Orders { limit: 6 } => none
+  "123,456", Orders { limit: 6 } => 6
+  "1234321", Orders { limit: 6 } => 6
+  "123456x", Orders { limit: 6 } => none
+  "123456", Orders {}            => none
+}

@@ -3,7 +3,7 @@ import ./tally { Tally }
 import ./forecast { Verdict }
 import ./number { Number }
 import ./orders { Orders }
-import ./seeds { SeedProblem }
+import ./seeds { Seed, SeedProblem }
 import ./shop { Ware }
 
 // The whole number if it has at most `room` digits, and otherwise its two ends. Nothing is ever
@@ -52,8 +52,8 @@ pub fn seed_problem(problem: SeedProblem, longest: Int) -> Text {
   }
 }
 
-// A sentence for each order that's on.
-pub fn orders(given: Orders) -> List<Text> {
+// A sentence for each order that's on, and one for where a count has got to.
+pub fn orders(given: Orders, next_start: Seed?) -> List<Text> {
   var lines = List<Text>()
   if wares(ware => given.wanted(ware)) is some(wanted) {
     lines.push("Buy up to {wanted}, whenever that leaves a palindrome.")
@@ -68,6 +68,10 @@ pub fn orders(given: Orders) -> List<Text> {
       some(last) => "Count later runs up from {start} to {last}, passing over palindromes, and then go round again."
       none => "Start every later run from {start}."
     })
+  }
+
+  if given.count_to is not none and next_start is some(next) {
+    lines.push("The next run starts from {next}.")
   }
 
   lines

@@ -1,6 +1,7 @@
 // What gems can buy. Each upgrade is a ladder of levels.
 import json { Json }
 import ./count { Count }
+import ./seeds { Seed }
 
 pub table Upgrade | title: Str {
   flywheel        | "Flywheel"
@@ -64,6 +65,11 @@ pub fn Workshop.range(self) -> Size { @effect(:spyglass) }
 
 // The most digits in a starting number of the player's own.
 pub fn Workshop.longest_seed(self) -> Size { @effect(:engraver) }
+
+// With no number of the player's own, there's nothing to cut.
+pub fn Workshop.can_engrave(self, seed: Seed?) -> Bool {
+  (seed?.length() else 0) <= @longest_seed()
+}
 
 // The most presses that a machine can store up, and so make up for after the page has been closed
 // or hidden.

@@ -1,11 +1,11 @@
 // The buttons under a machine, and a line on what each of its tools can do now.
 import icons { Icon }
 import ../game
-import ../machine { gems_for }
 import ../moves
 import ../swapping
 import ../waits
 import ../wording
+import ./clicks { is_first_click }
 import ./waiting { WaitingArea, WaitingButton }
 
 pub view Controls() {
@@ -29,7 +29,7 @@ pub view Controls() {
       <WaitingButton
         class="absorb"
         disabled={@absorbed is none}
-        on.click={if event.click_count < 2 { moves.play(:absorb) }}
+        on.click={if is_first_click(event) { moves.play(:absorb) }}
         on.pointermove={waits.follow_pointer()}
       >
         <Icon name={icons.magnet}/>
@@ -50,7 +50,7 @@ pub view Controls() {
     <div class="notes">
       <p class="absorb-note" class.ready={@absorbed is not none}>
         if @absorbed is some(palindrome) {
-          gems = gems_for(palindrome, game.machine.steps + 1)
+          gems = game.machine.prize_for(palindrome)
           "Absorbing makes {wording.brief(palindrome, room: 12)}, for {wording.gems(gems)}."
         } else {
           {why_not_absorb(game.stage.carry_count(), game.mint.absorbers)}

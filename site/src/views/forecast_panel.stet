@@ -1,11 +1,11 @@
 // The coming balances, with their carries and the chances that they bring.
 import ../forecast { Stage }
 import ../game
-import ../machine { gems_for }
 import ../moves
 import ../shop { Ware, can_leave_palindrome }
 import ../waits
 import ../wording
+import ./clicks { is_first_click }
 import ./waiting { WaitingArea, WaitingButton }
 
 // A longer balance shows half this many digits from each end.
@@ -51,7 +51,7 @@ view Row(presses: Int, stage: Stage, scale: Int) {
     class="plain stage"
     class.palindrome={@is_palindrome}
     disabled={presses == 0}
-    on.click={if event.click_count < 2 { moves.press_ahead(presses) }}
+    on.click={if is_first_click(event) { moves.press_ahead(presses) }}
   >
     <span class="when">
       if presses == 0 { "Now" } else { "+{presses}" }
@@ -59,7 +59,7 @@ view Row(presses: Int, stage: Stage, scale: Int) {
     <Digits stage={stage}/>
     if @is_palindrome {
       <span class="chance pays">
-        "Pays {wording.gems(gems_for(stage.balance, game.machine.steps + presses))}"
+        "Pays {wording.gems(game.machine.prize_for(stage.balance, steps_ahead: presses))}"
       </span>
     } else {
       <CarryBar count={stage.carry_count()} scale={scale}/>

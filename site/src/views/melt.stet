@@ -3,8 +3,9 @@ import icons { Icon }
 import widgets/dialog
 import ../game
 import ../moves
+import ../order_form { limit_reached_by }
 import ../question { question }
-import ../seeds { SeedProblem, read_digits, read_seed }
+import ../seeds { SeedProblem, read_seed }
 import ../wording
 
 pub view MeltButton() {
@@ -62,9 +63,7 @@ view MeltDialog(on.close) {
           <p class="danger" role="alert">{wording.seed_problem(found, @longest)}</p>
         }
         <Famous longest={@longest} on.pick={(@typed, @problem) = (value, none)}/>
-        if game.orders.limit is some(limit)
-            and read_digits(@typed) is some(number)
-            and number.length() >= limit {
+        if limit_reached_by(@typed, game.orders) is some(limit) {
           <p class="alert warning" role="alert">
             "This machine gives up at {wording.digits(limit)}, "
             "so it can melt this number on its first beat, unplayed."

@@ -1,7 +1,6 @@
 // The machine's standing orders, in plain words, and what they're about to do.
 import icons { Icon }
 import ../game
-import ../machine { gems_for }
 import ../question { question }
 import ../wording
 import ./orders_dialog { OrdersDialog }
@@ -21,9 +20,8 @@ pub view OrdersPanel() {
       <p>"This machine has none, so it only buys or melts when you do."</p>
     } else {
       <ul>
-        for i, line in wording.orders(game.orders) key i { <li>{line}</li> }
-        if game.orders.count_to is not none and game.machine.next_start() is some(start) {
-          <li>"The next run starts from {start}."</li>
+        for i, line in wording.orders(game.orders, game.machine.next_start()) key i {
+          <li>{line}</li>
         }
       </ul>
       <p class="next" role="status">{announcement() else ""}</p>
@@ -38,8 +36,7 @@ fn announcement() -> Text? {
   match game.next_move() {
     :buy(purchase) => {
       left = try game.mint.outcome(game.selected, :buy(purchase.ware, purchase.terms))
-      prize =
-        "{wording.brief(left, room: 12)} for {wording.gems(gems_for(left, game.machine.steps + 1))}"
+      prize = "{wording.brief(left, room: 12)} for {wording.gems(game.machine.prize_for(left))}"
       "{next} is to buy one {purchase.ware.name}, and strike {prize}."
     }
     :melt => "{next} is to melt this run, at {wording.digits(game.balance.length())}."

@@ -2,12 +2,12 @@
 import icons { Icon }
 import ../forecast { look_ahead }
 import ../game
-import ../machine { gems_for }
 import ../moves
 import ../number { Number }
 import ../shop { Deal, Terms, Ware, deal_for }
 import ../waits
 import ../wording
+import ./clicks { is_first_click }
 import ./waiting { WaitingArea, WaitingButton }
 
 table describe(ware: Ware) -> Str {
@@ -90,11 +90,10 @@ view Offers(ware: Ware, price: Number) {
 view Offer(ware: Ware, terms: Terms, deal: Deal, label: Str) {
   live pays = deal.left.is_palindrome()
 
-  // The second half of a double click would buy at a price that nobody has read.
   <WaitingButton
     class="plain offer {terms.name}"
     class.pays={@pays}
-    on.click={if event.click_count < 2 { moves.play(:buy(ware, terms)) }}
+    on.click={if is_first_click(event) { moves.play(:buy(ware, terms)) }}
   >
     <span class="sr-only">"{ware.title}: "</span>
     <strong>{label}</strong>
@@ -103,7 +102,7 @@ view Offer(ware: Ware, terms: Terms, deal: Deal, label: Str) {
     </span>
     <span class="leads">
       if @pays {
-        "A palindrome: {wording.gems(gems_for(deal.left, game.machine.steps + 1))}"
+        "A palindrome: {wording.gems(game.machine.prize_for(deal.left))}"
       } else {
         {wording.verdict(look_ahead(deal.left, game.range).verdict)}
       }

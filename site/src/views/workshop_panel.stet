@@ -4,6 +4,7 @@ import ../game
 import ../moves
 import ../wording
 import ../workshop { Upgrade }
+import ./clicks { is_first_click }
 
 table describe(upgrade: Upgrade) -> Str {
   :flywheel   => "Machines press faster."
@@ -54,7 +55,7 @@ view Bench(upgrade: Upgrade) {
       <button
         aria-label="{upgrade.title} for {wording.gems(rung.cost)}"
         disabled={rung.cost > game.mint.gems()}
-        on.click={if event.click_count < 2 { moves.upgrade(upgrade) }}
+        on.click={if is_first_click(event) { moves.upgrade(upgrade) }}
       >
         <Icon name={icons.gem}/>
         {rung.cost.with_commas()}
