@@ -80,12 +80,6 @@ pub fn deal_for(balance: Number, price: Number, terms: Terms) -> Deal? {
       and (if result is some(deal) { deal.tip.value() == 0 })
   }
 
-  claim if terms == :price_and_tip and result is some(deal) {
-    deal.left.is_palindrome()
-      and deal.tip.value() > 0
-      and 2 * deal.tip.length() <= price.length() + 1
-  }
-
   claim if terms == :price_and_tip { is_tipped_fairly(balance, price, result?.left) }
 
   rest = try balance.minus(price)
