@@ -1,13 +1,6 @@
-import ./helpers { coins, counting, mint_under }
+import ./helpers { coins, counting, mint_under, running }
 import ./tally { Tally }
 import ./works { Works }
-
-// A machine that was told to run at the epoch.
-fn running(mint: Mint) -> Works {
-  var works = Works.of(mint)
-  works.start(0, Moment.epoch())
-  works
-}
 
 // Keeps time as a page that's on show does, so a machine rests after a bonus.
 fn watch(edit works: Works, from: Duration, to: Duration) {
@@ -17,7 +10,7 @@ fn watch(edit works: Works, from: Duration, to: Duration) {
 }
 
 fn watched(mint: Mint, until: Duration) -> Works {
-  var works = running(mint)
+  var works = running(mint, Moment.epoch())
   watch(edit works, 0s, until)
   works
 }
@@ -85,7 +78,8 @@ test "an absorb spares the run only if the foreman is hired and on" {
   expect struck(watched(mint, 48s)) == [("60446464406", 220)]
 
   is_hired = each(true, false)
-  var alone = running(if is_hired { mint } else { mint_under(Orders { limit: 6 }, absorbers: 2) })
+  without = mint_under(Orders { limit: 6 }, absorbers: 2)
+  var alone = running(if is_hired { mint } else { without }, Moment.epoch())
   alone.set_foreman(0, not is_hired)
   watch(edit alone, 0s, 19.2s)
   expect state(alone) == (2, "59", 0, 0)
@@ -98,20 +92,22 @@ test "an ordered purchase comes before the foreman's absorb" {
 
 test "each ordered move uses one stored press" {
   later = Moment.epoch() + 1h
-  var lucky = running(mint_under(Orders { absorbers: 2, limit: 12, start: coins("89") }))
+  var lucky =
+    running(mint_under(Orders { absorbers: 2, limit: 12, start: coins("89") }), Moment.epoch())
   expect lucky.run_until(later) == Tally { moves: 300, gems: 3758, absorbers: 2 }
   expect struck(lucky)[..2] == [("66", 2), ("616", 12)] and struck(lucky).size == 14
   for coin in struck(lucky)[2..] { expect coin == ("8813200023188", 312) }
   expect state(lucky) == (15, "173437", 7, 3758)
 
-  var stubborn = running(mint_under(Orders { absorbers: 2, limit: 8, start: coins("196") }))
+  var stubborn =
+    running(mint_under(Orders { absorbers: 2, limit: 8, start: coins("196") }), Moment.epoch())
   expect stubborn.run_until(later) == Tally { moves: 300, gems: 11, absorbers: 2, melts: 29 }
   expect state(stubborn) == (32, "94039", 6, 11) and not stubborn.is_due(later)
 }
 
 test "a machine that's bought during a catch-up is owed no presses" {
   later = Moment.epoch() + 1h
-  var works = running(mint_under(Orders { machines: 2 }))
+  var works = running(mint_under(Orders { machines: 2 }), Moment.epoch())
 
   // Run starts a drive that has no machine, if it's clicked just as another tab erases the game.
   if each(false, true) { works.start(1, Moment.epoch()) }
@@ -123,11 +119,9 @@ test "a machine that's bought during a catch-up is owed no presses" {
 }
 
 test "two machines with the same order buy only that many between them" {
-  var mint = mint_under(Orders { absorbers: 2 }, balance: "23455628")
-  _ = mint.play(0, :buy(:machine, :price))
+  var mint = mint_under(Orders { absorbers: 2 }, others: ["1997"])
   mint.set_orders(1, Orders { absorbers: 2 })
-  var works = running(mint)
-  works.start(1, Moment.epoch())
+  var works = running(mint, Moment.epoch())
   if each(false, true) { watch(edit works, 0s, 1m) }
   _ = works.run_until(Moment.epoch() + 1h)
   expect works.mint.absorbers == 2

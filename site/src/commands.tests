@@ -1,6 +1,7 @@
-import json
 import test_tabs { BrowserTab, css, open_tab, wait }
-import ./helpers { balance, gems, mint_at, open_game }
+import ./helpers {
+  balance, gems, is_running, mint_at, open_game, price_of_a_machine_plus, store_game,
+}
 import ./mint { Mint }
 import ./works { Works }
 
@@ -26,12 +27,11 @@ test "P repeats while it's held down, and H doesn't" {
     expect balance(tab) == "13783"
   }
 
-  expect tab.texts(css(".motor")) == ["Hold"]
+  expect is_running(tab)
 }
 
 test "N goes round the machines" {
-  tab = open_game(mint_at("23455628"))
-  tab.click(css("[data-ware=machine] .price"))
+  tab = open_game(mint_at("196", others: ["1997"]))
   tab.press("n")
   expect balance(tab) == "1997"
   tab.press("n")
@@ -47,8 +47,7 @@ test "the keys do nothing behind a dialog" {
 }
 
 test "the game is only erased after a yes, even from the second machine" {
-  tab = open_game(mint_at("23455628", gems: 70))
-  tab.click(css("[data-ware=machine] .price"))
+  tab = open_game(mint_at("196", gems: 70, others: ["1997"]))
   tab.press("n")
   tab.click("How to play")
   tab.click("Erase the game")
@@ -62,7 +61,7 @@ test "the game is only erased after a yes, even from the second machine" {
 // Replaces the saved game, as if it had been erased in another tab and played back to this point.
 fn erase_and_replay(tab: BrowserTab, to: Mint) {
   for works in [Works(), Works.of(to)] {
-    tab.store(:local, "mint", json.encode(works))
+    store_game(tab, works)
     wait(100ms)
   }
 }
@@ -76,24 +75,24 @@ test "a digit picked before the game was erased isn't picked again in the new on
 }
 
 test "buying a machine doesn't jump to it because it was on show in an erased game" {
-  tab = open_game(mint_at("23455628"))
+  tab = open_game(mint_at(price_of_a_machine_plus(196)))
   tab.click(css("[data-ware=machine] .price"))
   tab.press("n")
-  erase_and_replay(tab, mint_at("23455628"))
+  erase_and_replay(tab, mint_at(price_of_a_machine_plus(196)))
   tab.click(css("[data-ware=machine] .price"))
   expect balance(tab) == "196"
 }
 
 test "whatever was chosen before an erase, the next game looks as it does on a fresh page" {
-  var twins = mint_at("23455628", swappers: 1)
-  _ = twins.play(0, :buy(:machine, :price))
+  // Nobody owns a swapper before the first machine's first step.
+  twins = mint_at("196", swappers: 1, steps: 1, others: ["1997"])
   tab = open_game(twins)
   if each(false, true) { tab.press("n") }
   if each(false, true) { tab.click("Digit 1: 1") }
   eraser = if each(false, true) { open_tab("/") } else { tab }
   for button in ["How to play", "Erase the game", "Erase"] { eraser.click(button) }
   wait(100ms)
-  tab.store(:local, "mint", json.encode(Works.of(twins)))
+  store_game(tab, Works.of(twins))
   wait(100ms)
   expect tab.texts(css("main")) == open_tab("/").texts(css("main"))
 }

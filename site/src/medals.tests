@@ -1,4 +1,4 @@
-import ./helpers { mint_at }
+import ./helpers { mint_at, price_of_a_machine_plus }
 import ./mint { Move }
 
 // The medals that one move wins, beyond those that the game began with.
@@ -17,7 +17,7 @@ expect won_by(mint_at("110"), :buy(:swapper, :price))
 
 expect won_by(mint_at("196", absorbers: 1), :absorb) == [:first_palindrome, :by_absorbers]
 expect won_by(mint_at("110", swappers: 1), :swap(0, 1)) == [:first_palindrome, :by_swap]
-expect won_by(mint_at("23455628"), :buy(:machine, :price)) == [:second_machine]
+expect won_by(mint_at(price_of_a_machine_plus(196)), :buy(:machine, :price)) == [:second_machine]
 
 test "the medals for length come at just the lengths that they name" {
   expect won_by(mint_at("1" + "0".repeat(11)), :press) == [:first_palindrome]

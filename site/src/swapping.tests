@@ -1,14 +1,15 @@
 // Picking a digit, or the question about melting, only stops a machine until the choice is over.
 import random
 import test_tabs { BrowserTab, css, open_tab, wait }
-import ./helpers { balance, gems, mint_at, open_game, open_running, steps }
+import ./helpers {
+  balance, fifty_a_slice, gems, is_running, mint_at, open_game, open_running, steps,
+}
 
 with test_tabs
 
 const one_swap_left = "1 swap left. Pick a digit to move."
 
 fn swap_note(tab: BrowserTab) -> Text { tab.texts(css(".swap-note")).join("") }
-fn is_running(tab: BrowserTab) -> Bool { tab.texts(css(".motor")) == ["Hold"] }
 
 fn put_back(tab: BrowserTab, by_escape: Bool) {
   if by_escape { tab.press("escape") } else { tab.click(css(".tile[aria-pressed=true]")) }
@@ -139,7 +140,7 @@ test "a swap doesn't hold a machine that was told to run during the pick" {
 }
 
 test "a choice during a catch-up loses none of its presses" {
-  tab = open_running(mint_at("879".repeat(2000), swappers: 1))
+  tab = open_running(mint_at(fifty_a_slice, swappers: 1))
   tab.hide()
   wait(beat * 200)
   tab.show()
@@ -176,7 +177,7 @@ test "a second tab goes on running the machine, and its press ends the choice" {
 }
 
 test "a choice that's left in a hidden tab costs none of the presses that another makes up" {
-  tab = open_running(mint_at("879".repeat(2000), swappers: 1))
+  tab = open_running(mint_at(fifty_a_slice, swappers: 1))
   tab.click(each("Melt down", css(".column:nth-child(3) .tile")))
   tab.hide()
   wait(beat * 200)
@@ -317,9 +318,8 @@ test "whatever choices are begun and given up, a machine runs just when its play
   set_time_limit(2m)
   var dice = random.new(u64(each(0..6)))
 
-  // This leaves 196 on the first machine and 1997 on the second, so neither ever pays.
-  var mint = mint_at("23455628", swappers: 1)
-  _ = mint.play(0, :buy(:machine, :price))
+  // Neither machine ever pays.
+  mint = mint_at("196", swappers: 1, steps: 1, others: ["1997"])
   var player = Player { tab: open_game(mint), steps: 1 }
   for _ in 0..60 {
     player.take_step(any_step(edit dice))

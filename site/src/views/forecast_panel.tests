@@ -1,5 +1,5 @@
-import test_tabs { BrowserTab, css, open_tab, wait }
-import ../helpers { balance, gems, mint_at, open_game }
+import test_tabs { BrowserTab, css, wait }
+import ../helpers { balance, gems, mint_at, open_game, price_of_a_machine_plus }
 
 with test_tabs
 
@@ -63,8 +63,8 @@ test "a nine that only carries because of its neighbor is marked on that side al
 }
 
 test "a machine that would leave a palindrome is tagged too" {
-  // Its price leaves 1221. A tool's leaves over 20,000 more than 23433432.
-  tab = open_game(mint_at("23456653"))
+  // A tool's price leaves over 20,000 more than 23433432.
+  tab = open_game(mint_at(price_of_a_machine_plus(1221)))
   expect tab.texts(css("li:first-child .chance")) == ["Buy"]
 }
 

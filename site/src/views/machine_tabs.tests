@@ -1,19 +1,25 @@
 import test_tabs { BrowserTab, css, open_tab, wait }
-import ../helpers { balance, mint_at, open_game, press }
+import ../helpers { balance, mint_at, open_game, open_saved, press, price_of_a_machine_plus }
+import ../works { Works }
 
 with test_tabs
 
+// The first machine is on show and held at 196. The second is running at 1997.
 fn with_two_machines(swappers: Int = 0) -> BrowserTab {
-  tab = open_game(mint_at("23455628", swappers: swappers, levels: [(:foreman, 1)]))
-  expect tab.count(css("[role=tab] .state")) == 0
-  tab.click(css("[data-ware=machine] .price"))
-  tab
+  var works =
+    Works.of(mint_at("196", swappers: swappers, levels: [(:foreman, 1)], others: ["1997"]))
+  works.start(1, Clock.now())
+  open_saved(works)
 }
 
+fn states(tab: BrowserTab) -> List<Text> { tab.texts(css("[role=tab] .state")) }
+
 test "an extra machine runs beside the first, with a balance of its own" {
-  tab = with_two_machines()
+  tab = open_game(mint_at(price_of_a_machine_plus(196)))
+  expect states(tab) == []
+  tab.click(css("[data-ware=machine] .price"))
   wait(2500ms)
-  expect tab.texts(css("[role=tab] .state")) == ["Held", "4 digits"]
+  expect states(tab) == ["Held", "4 digits"]
   expect balance(tab) == "196"
   tab.click(css(".name", text: "Machine 2"))
   expect balance(tab) == "9988"
@@ -22,7 +28,7 @@ test "an extra machine runs beside the first, with a balance of its own" {
   tab.click(css("[data-ware=absorber] .price"))
   expect balance(tab) == "9867"
   tab.click(css("[data-ware=absorber] .price_and_tip"))
-  expect tab.texts(css("[role=tab] .state")) == ["Held", "+12 gems"]
+  expect states(tab) == ["Held", "+12 gems"]
   tab.click(css(".name", text: "Machine 1"))
   press(tab, 1)
   expect balance(tab) == "887"
@@ -57,8 +63,6 @@ test "the ledger tells two machines' first runs apart" {
   // 196 less 33 is trimmed to 161, and 9988 less 121 to 9779.
   expect tab.texts(css(".ledger tbody button")) == ["9779", "161"]
 }
-
-fn states(tab: BrowserTab) -> List<Text> { tab.texts(css("[role=tab] .state")) }
 
 test "Hold and Run belong to the machine on show" {
   tab = with_two_machines()

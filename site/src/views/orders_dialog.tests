@@ -1,8 +1,7 @@
-import json
 import test_tabs { BrowserTab, css, open_tab, role, wait }
 import ../helpers {
-  balance, coins, counting, fast_machines, gems, mint_at, mint_under, open_game, open_running, run,
-  steps,
+  balance, counting, gems, is_running, mint_at, mint_under, open_game, open_running, run, steps,
+  store_game,
 }
 import ../orders { Orders }
 import ../works { Works }
@@ -13,7 +12,6 @@ const limit = "Give up at (digits)"
 const give_up_at_6 = "Give up at 6 digits, unless the forecast shows the run paying without you."
 
 fn shown(tab: BrowserTab) -> List<Text> { tab.texts(css(".orders li")) }
-fn is_running(tab: BrowserTab) -> Bool { tab.texts(css(".motor")) == ["Hold"] }
 
 fn fill_in(tab: BrowserTab, entries: [(Str, Str)]) {
   tab.click("Edit orders")
@@ -179,8 +177,7 @@ test "the form goes if another tab saves that machine's orders" {
 test "a limit isn't saved over a balance that the form hadn't warned of" {
   tab = open_game(mint_under(Orders {}))
   fill_in(tab, [(limit, "6")])
-  grown = json.encode(Works.of(mint_under(Orders {}, balance: "1067869")))
-  tab.store(:local, "mint", grown, is_heard: false)
+  store_game(tab, Works.of(mint_under(Orders {}, balance: "1067869")), is_heard: false)
   tab.click("Save")
   expect shown(tab) == [] and tab.count(css(".toast"), showing: "nothing was done") == 1
 }
@@ -262,7 +259,7 @@ test "a melt is refused if the count has begun again since its number was shown"
 
   // Another tab changes the orders and changes them back, so only the count's place differs.
   for last in ["93", "92"] { mint.set_orders(0, counting("89", last)) }
-  tab.store(:local, "mint", json.encode(Works.of(mint)), is_heard: false)
+  store_game(tab, Works.of(mint), is_heard: false)
   tab.click("Melt it")
   expect run(tab) == "Run 2" and tab.count(css(".toast"), showing: "nothing was done") == 1
 }
@@ -305,7 +302,7 @@ test "a bad count is refused with its reason, and the old one keeps its place" {
 }
 
 test "each machine has its own count, which is set in its own form" {
-  tab = open_game(fast_machines(2, "196", levels: `["clerk", 1], ["engraver", 1]`))
+  tab = open_game(mint_under(Orders {}, levels: [(:engraver, 1)], others: ["196"]))
   tab.press("n")
   save(tab, count("192", "198"))
   expect shown(tab) == counts("192", "198", "192")

@@ -133,8 +133,7 @@ test "a count goes on while the page is closed" {
 }
 
 test "a finger doesn't pay a price that another machine's order has raised under it" {
-  var mint = mint_under(Orders {}, balance: "23462868")
-  _ = mint.play(0, :buy(:machine, :price))
+  var mint = mint_under(Orders {}, balance: "7436", others: ["1997"])
   mint.set_orders(1, Orders { absorbers: 1 })
   tab = open_running(mint, has_touch_screen: true)
   tab.finger_down(css("[data-ware=absorber] .price"), 10.0, 10.0)
