@@ -1,4 +1,4 @@
-import test_tabs { BrowserTab, css, wait }
+import test_tabs { BrowserTab, css }
 import ../helpers { balance, gems, mint_at, open_game, press, steps, struck }
 
 with test_tabs
@@ -13,17 +13,6 @@ test "absorbing is offered when there's an absorber for every carry, and pays wh
   expect note(tab, "absorb") == "Absorbing makes 6336, for 8 gems."
   tab.click("Absorb")
   expect (balance(tab), gems(tab)) == ("59", "8 gems")
-}
-
-test "the machine waits for the pointer over Absorb" {
-  tab = open_game(mint_at("196", absorbers: 1))
-  tab.click("Run")
-  wait(2s)
-  tab.hover("Absorb")
-  wait(2500ms)
-  tab.click("Absorb")
-  expect (struck(tab), gems(tab)) == (["787"], "3 gems")
-  expect (tab.texts(css(".machine h2")), balance(tab)) == (["Run 2"], "59")
 }
 
 test "a double click absorbs only once" {
@@ -61,14 +50,6 @@ test "a swap can make a palindrome, but can't put a zero in front" {
   expect tab.is_disabled("Digit 1: 1")
   tab.click("Digit 2: 1")
   expect (balance(tab), gems(tab)) == ("59", "3 gems")
-}
-
-test "picking a digit holds the machine" {
-  tab = open_game(mint_at("1675", swappers: 1))
-  tab.click("Run")
-  tab.click("Digit 1: 1")
-  wait(1m)
-  expect balance(tab) == "1675"
 }
 
 test "a swap that's left half done costs nothing" {

@@ -68,17 +68,6 @@ test "a machine that would leave a palindrome is tagged too" {
   expect tab.texts(css("li:first-child .chance")) == ["Buy"]
 }
 
-test "the machine waits three seconds after the pointer moves over the forecast" {
-  tab = open_game(mint_at("196"))
-  tab.click("Run")
-  wait(2s)
-  tab.hover(css("li:nth-child(2) .stage"))
-  wait(2500ms)
-  expect balance(tab) == "196"
-  wait(1s)
-  expect balance(tab) == "887"
-}
-
 // Each row's parts keep to their own boxes, which are inside the row and don't touch each other.
 fn expect_readable(tab: BrowserTab) {
   expect not tab.overflows_horizontally(css("html, .forecast, .stage, .stage > span"))

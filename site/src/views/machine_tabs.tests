@@ -81,18 +81,6 @@ test "a row of the forecast presses and holds the machine on show" {
   expect balance(tab) == "18887" and states(tab) == ["3 digits", "Held"]
 }
 
-test "only the machine on show waits for the pointer, and for three seconds" {
-  tab = with_two_machines()
-  tab.click("Run")
-  tab.click(css(".name", text: "Machine 2"))
-  wait(2s)
-  tab.hover(css("[data-ware=swapper] h3"))
-  wait(2900ms)
-  expect balance(tab) == "1997" and states(tab)[0] == "4 digits"
-  wait(200ms)
-  expect balance(tab) == "9988"
-}
-
 test "each machine has its own swaps, hints and hold" {
   tab = with_two_machines(swappers: 1)
   tab.click("Digit 1: 1")

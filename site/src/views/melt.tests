@@ -15,18 +15,6 @@ test "melting starts the next run, and pays nothing" {
   expect (balance(tab), gems(tab), tab.count(css("dialog"))) == ("59", "0 gems", 0)
 }
 
-test "the machine waits for the answer, and then goes on as it was" {
-  was_running = each(true, false)
-  tab = open_game(mint_at("196"))
-  if was_running { tab.click("Run") }
-  tab.click("Melt down")
-  wait(1m)
-  if each(true, false) { tab.click("Keep it") } else { tab.press("escape") }
-  expect balance(tab) == "196"
-  wait(2500ms)
-  expect balance(tab) == (if was_running { "887" } else { "196" })
-}
-
 test "the question goes if another tab ends the run" {
   tab = open_game(mint_at("110"))
   tab.click("Melt down")

@@ -1,8 +1,5 @@
 import test_tabs { BrowserTab, css, open_tab, role, wait }
-import ../helpers {
-  balance, counting, gems, is_running, mint_at, mint_under, open_game, open_running, run, steps,
-  store_game,
-}
+import ../helpers { balance, counting, gems, mint_at, mint_under, open_game, run, store_game }
 import ../orders { Orders }
 import ../works { Works }
 
@@ -126,43 +123,6 @@ test "the form warns of a limit that the balance has reached, and still saves it
 
   tab.click("Save")
   expect (shown(tab), balance(tab)) == ([give_up_at_6], "1067869")
-}
-
-test "the machine stops for the form, and then runs just if it was running" {
-  (was_running, ending) = (each(true, false), each("enter", "escape"))
-  tab = open_game(mint_under(Orders {}))
-  if was_running { tab.click("Run") }
-  fill_in(tab, [(limit, "6")])
-  wait(1m)
-  tab.press(ending)
-  expect shown(tab).size == Int(ending == "enter") and tab.is_focused("Edit orders")
-  wait(2300ms)
-  expect (balance(tab), is_running(tab)) == ("196", was_running)
-  wait(200ms)
-  expect balance(tab) == (if was_running { "887" } else { "196" })
-}
-
-test "a picked digit still stops the machine after its orders are saved" {
-  tab = open_running(mint_at("196", swappers: 1, levels: [(:clerk, 1)]))
-  tab.click("Digit 1: 1")
-  fill_in(tab, [(limit, "6")])
-  tab.click("Save")
-  wait(1m)
-  expect (shown(tab), balance(tab)) == ([give_up_at_6], "196")
-  tab.press("escape")
-  wait(2500ms)
-  expect balance(tab) == "887"
-}
-
-test "hiding the page drops what was typed, and the machine makes up its presses" {
-  tab = open_running(mint_under(Orders {}))
-  fill_in(tab, [(limit, "6")])
-  tab.hide()
-  wait(25s)
-  tab.show()
-  wait(100ms)
-  expect (tab.count(css("dialog")), shown(tab), is_running(tab)) == (0, [], true)
-  expect (run(tab), balance(tab), steps(tab)) == ("Run 1", "18211171", 10)
 }
 
 test "the form goes if another tab saves that machine's orders" {

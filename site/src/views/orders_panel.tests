@@ -39,26 +39,6 @@ test "Press and the forecast's rows only press, and a held machine follows no or
   expect next_move(tab) == "Once it runs, its next move is to melt this run, at 7 digits."
 }
 
-test "an order waits for the pointer, and for a choice" {
-  tab = open_running(
-    mint_under(each(Orders { limit: 6 }, Orders { machines: 2 }), balance: "35322452")
-  )
-  wait(2s)
-  if each(true, false) {
-    tab.hover(css(".shop h2"))
-    wait(2900ms)
-  } else {
-    tab.click("Edit orders")
-    wait(1m)
-    tab.click("Cancel")
-    wait(2300ms)
-  }
-
-  expect run(tab) == "Run 1"
-  wait(200ms)
-  expect run(tab) == "Run 2"
-}
-
 test "the machine says what it will buy, and buys no more than was ordered" {
   tab = open_running(mint_under(Orders { absorbers: 1, swappers: 1, start: coins("196") }))
   wait(2500ms)
@@ -129,19 +109,6 @@ test "a count goes on while the page is closed" {
   expect next_run(tab) == "The next run starts from 195."
   expect tab.is_visible(
     "While you were away, the mint made 300 moves and paid 859 gems. It melted 6 runs."
-  )
-}
-
-test "a finger doesn't pay a price that another machine's order has raised under it" {
-  var mint = mint_under(Orders {}, balance: "7436", others: ["1997"])
-  mint.set_orders(1, Orders { absorbers: 1 })
-  tab = open_running(mint, has_touch_screen: true)
-  tab.finger_down(css("[data-ware=absorber] .price"), 10.0, 10.0)
-  wait(6s)
-  tab.finger_up()
-  expect (balance(tab), owned(tab)[0]) == ("7436", "1 owned")
-  expect tab.is_visible(
-    "The game has just moved on, by an order or in another tab, so nothing was done."
   )
 }
 

@@ -1,4 +1,4 @@
-import test_tabs { BrowserTab, css, wait }
+import test_tabs { BrowserTab, css }
 import ../helpers { balance, fast_machines, gems, mint_at, open_game, press }
 
 with test_tabs
@@ -64,32 +64,6 @@ test "a tip that would be too long isn't offered" {
   tab = open_game(mint_at("7436"))
   expect shelf(tab, "swapper", ".note") == ["No tip of up to 1 digit would leave a palindrome."]
   expect tab.count(css("[data-ware=swapper] button")) == 1
-}
-
-test "the machine waits while the pointer moves in the shop, but not for ever" {
-  tab = open_game(mint_at("196"))
-  tab.click("Run")
-  for ware in ["absorber", "swapper", "machine"] {
-    wait(2s)
-    tab.hover(css("[data-ware={ware}] h3"))
-  }
-
-  expect balance(tab) == "196"
-  wait(3100ms)
-  expect balance(tab) == "887"
-}
-
-test "the machine waits for the pointer even when long balances make its presses late" {
-  // This length is pressed every 350 ms, though a press is due every 250 ms.
-  tab = open_game(mint_at("879".repeat(10_000), levels: [(:flywheel, 6)]))
-  tab.click("Run")
-  wait(1s)
-  before = balance(tab)
-  tab.hover(css("[data-ware=swapper] h3"))
-  wait(2900ms)
-  expect balance(tab) == before
-  wait(1s)
-  expect balance(tab) != before
 }
 
 test "an offer looks as far ahead as the forecast does" {

@@ -1,8 +1,10 @@
 // The machine on show waits for a player who's weighing up an offer, a row or an absorb.
 import test_tabs { BrowserTab, css, open_tab, wait }
 import ../helpers {
-  balance, fast_machines, fifty_a_slice, gems, mint_at, open_running, steps, store_game, struck,
+  balance, fast_machines, fifty_a_slice, gems, mint_at, mint_under, open_game, open_running, run,
+  steps, store_game, struck,
 }
+import ../orders { Orders }
 import ../works { Works }
 
 with test_tabs
@@ -11,6 +13,65 @@ fn pay() -> Text { css("[data-ware=absorber] .price") }
 fn pay_and_tip() -> Text { css("[data-ware=absorber] .price_and_tip") }
 
 fn absorbers(tab: BrowserTab) -> Text { tab.texts(css("[data-ware=absorber] .owned")).join("") }
+
+test "the machine waits while the pointer moves in the shop, but not for ever" {
+  tab = open_game(mint_at("196"))
+  tab.click("Run")
+  for ware in ["absorber", "swapper", "machine"] {
+    wait(2s)
+    tab.hover(css("[data-ware={ware}] h3"))
+  }
+
+  expect balance(tab) == "196"
+  wait(3100ms)
+  expect balance(tab) == "887"
+}
+
+test "the machine waits for the pointer even when long balances make its presses late" {
+  // This length is pressed every 350 ms, though a press is due every 250 ms.
+  tab = open_game(mint_at("879".repeat(10_000), levels: [(:flywheel, 6)]))
+  tab.click("Run")
+  wait(1s)
+  before = balance(tab)
+  tab.hover(css("[data-ware=swapper] h3"))
+  wait(2900ms)
+  expect balance(tab) == before
+  wait(1s)
+  expect balance(tab) != before
+}
+
+test "the machine waits three seconds after the pointer moves over the forecast" {
+  tab = open_game(mint_at("196"))
+  tab.click("Run")
+  wait(2s)
+  tab.hover(css("li:nth-child(2) .stage"))
+  wait(2500ms)
+  expect balance(tab) == "196"
+  wait(1s)
+  expect balance(tab) == "887"
+}
+
+test "the machine waits for the pointer over Absorb" {
+  tab = open_game(mint_at("196", absorbers: 1))
+  tab.click("Run")
+  wait(2s)
+  tab.hover("Absorb")
+  wait(2500ms)
+  tab.click("Absorb")
+  expect (struck(tab), gems(tab)) == (["787"], "3 gems")
+  expect (tab.texts(css(".machine h2")), balance(tab)) == (["Run 2"], "59")
+}
+
+test "only the machine on show waits for the pointer, and for three seconds" {
+  tab = open_running(mint_at("196", others: ["1997"]))
+  tab.click(css(".name", text: "Machine 2"))
+  wait(2s)
+  tab.hover(css("[data-ware=swapper] h3"))
+  wait(2900ms)
+  expect balance(tab) == "1997" and tab.texts(css("[role=tab] .state"))[0] == "4 digits"
+  wait(200ms)
+  expect balance(tab) == "9988"
+}
 
 test "a finger buys on the terms that it came down on" {
   tab = open_running(mint_at("196"), has_touch_screen: true)
@@ -322,4 +383,37 @@ test "a finger that interrupts a catch-up loses none of its presses" {
   // It makes one new press, and the 150 that it was owed.
   wait(3s)
   expect steps(tab) == 201
+}
+
+test "a finger doesn't pay a price that another machine's order has raised under it" {
+  var mint = mint_under(Orders {}, balance: "7436", others: ["1997"])
+  mint.set_orders(1, Orders { absorbers: 1 })
+  tab = open_running(mint, has_touch_screen: true)
+  tab.finger_down(css("[data-ware=absorber] .price"), 10.0, 10.0)
+  wait(6s)
+  tab.finger_up()
+  expect (balance(tab), absorbers(tab)) == ("7436", "1 owned")
+  expect tab.is_visible(
+    "The game has just moved on, by an order or in another tab, so nothing was done."
+  )
+}
+
+test "an order waits for the pointer, and for a choice" {
+  tab = open_running(
+    mint_under(each(Orders { limit: 6 }, Orders { machines: 2 }), balance: "35322452")
+  )
+  wait(2s)
+  if each(true, false) {
+    tab.hover(css(".shop h2"))
+    wait(2900ms)
+  } else {
+    tab.click("Edit orders")
+    wait(1m)
+    tab.click("Cancel")
+    wait(2300ms)
+  }
+
+  expect run(tab) == "Run 1"
+  wait(200ms)
+  expect run(tab) == "Run 2"
 }

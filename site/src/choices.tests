@@ -1,18 +1,30 @@
-// Picking a digit, or the question about melting, only stops a machine until the choice is over.
+// A picked digit, the question about melting or the form for orders only stops a machine until the
+// choice is over.
 import random
 import test_tabs { BrowserTab, css, open_tab, wait }
 import ./helpers {
-  balance, fifty_a_slice, gems, is_running, mint_at, open_game, open_running, steps,
+  balance, fifty_a_slice, gems, is_running, mint_at, mint_under, open_game, open_running, run,
+  steps,
 }
+import ./orders { Orders }
 
 with test_tabs
 
+const beat = 2400ms
 const one_swap_left = "1 swap left. Pick a digit to move."
 
 fn swap_note(tab: BrowserTab) -> Text { tab.texts(css(".swap-note")).join("") }
 
 fn put_back(tab: BrowserTab, by_escape: Bool) {
   if by_escape { tab.press("escape") } else { tab.click(css(".tile[aria-pressed=true]")) }
+}
+
+test "picking a digit holds the machine" {
+  tab = open_game(mint_at("1675", swappers: 1))
+  tab.click("Run")
+  tab.click("Digit 1: 1")
+  wait(1m)
+  expect balance(tab) == "1675"
 }
 
 test "a running machine presses a beat after its digit is put back" {
@@ -37,6 +49,63 @@ test "a machine that was held stays held when its digit is put back" {
   put_back(tab, each(true, false))
   wait(1m)
   expect balance(tab) == held_at
+}
+
+test "the machine waits for the answer, and then goes on as it was" {
+  was_running = each(true, false)
+  tab = open_game(mint_at("196"))
+  if was_running { tab.click("Run") }
+  tab.click("Melt down")
+  wait(1m)
+  if each(true, false) { tab.click("Keep it") } else { tab.press("escape") }
+  expect balance(tab) == "196"
+  wait(2500ms)
+  expect balance(tab) == (if was_running { "887" } else { "196" })
+}
+
+fn type_limit(tab: BrowserTab) {
+  tab.click("Edit orders")
+  tab.type("Give up at (digits)", "6")
+}
+
+fn orders_shown(tab: BrowserTab) -> List<Text> { tab.texts(css(".orders li")) }
+
+test "the machine stops for the form, and then runs just if it was running" {
+  (was_running, ending) = (each(true, false), each("enter", "escape"))
+  tab = open_game(mint_under(Orders {}))
+  if was_running { tab.click("Run") }
+  type_limit(tab)
+  wait(1m)
+  tab.press(ending)
+  expect orders_shown(tab).size == Int(ending == "enter") and tab.is_focused("Edit orders")
+  wait(2300ms)
+  expect (balance(tab), is_running(tab)) == ("196", was_running)
+  wait(200ms)
+  expect balance(tab) == (if was_running { "887" } else { "196" })
+}
+
+test "a picked digit still stops the machine after its orders are saved" {
+  tab = open_running(mint_at("196", swappers: 1, levels: [(:clerk, 1)]))
+  tab.click("Digit 1: 1")
+  type_limit(tab)
+  tab.click("Save")
+  wait(1m)
+  expect (orders_shown(tab), balance(tab))
+    == (["Give up at 6 digits, unless the forecast shows the run paying without you."], "196")
+  tab.press("escape")
+  wait(2500ms)
+  expect balance(tab) == "887"
+}
+
+test "hiding the page drops what was typed, and the machine makes up its presses" {
+  tab = open_running(mint_under(Orders {}))
+  type_limit(tab)
+  tab.hide()
+  wait(25s)
+  tab.show()
+  wait(100ms)
+  expect (tab.count(css("dialog")), orders_shown(tab), is_running(tab)) == (0, [], true)
+  expect (run(tab), balance(tab), steps(tab)) == ("Run 1", "18211171", 10)
 }
 
 test "a machine makes up its presses if the page closes during a choice" {
@@ -194,8 +263,6 @@ test "giving up a choice doesn't undo another tab's Hold" {
   wait(1m)
   expect (balance(tab), is_running(tab)) == ("196", false)
 }
-
-const beat = 2400ms
 
 type Beats = Size where 1 <= it <= 3
 
