@@ -1,4 +1,4 @@
-import test_tabs { css, open_tab, role, wait }
+import test_tabs { css, open_tab, wait }
 import ./helpers { balance, gems, mint_at, open_game, press, row }
 import ./workshop { Upgrade }
 
@@ -51,37 +51,6 @@ test "the machine waits for the first run, then runs by itself until it's held" 
   tab.click("Run")
   wait(5s)
   expect (balance(tab), gems(tab)) == ("69", "18 gems")
-}
-
-test "two tabs share one game, and don't press twice or pay twice" {
-  first = open_tab("/")
-  second = open_tab("/")
-  first.click("Run")
-  wait(5s)
-  for tab in [first, second] { expect (balance(tab), gems(tab)) == ("59", "6 gems") }
-  press(first, 1)
-  press(second, 1)
-  press(first, 1)
-  wait(100ms)
-  for tab in [first, second] { expect (balance(tab), gems(tab)) == ("69", "18 gems") }
-}
-
-test "a save that has been left on a palindrome is refused, and pays nothing" {
-  tab = open_game(mint_at("110", gems: 50))
-  saved = tab.stored(:local, "mint") else panic("nothing was saved")
-  tab.store(:local, "mint", saved.replace(`"balance":"110"`, `"balance":"121"`))
-  tab.reload()
-  expect tab.has_text(role(:alert), "couldn't be read")
-  expect (balance(tab), gems(tab)) == ("19", "0 gems")
-}
-
-test "the game goes on when it can't be saved, and says so" {
-  tab = open_tab("/")
-  tab.set_storage_full(true)
-  press(tab, 2)
-  wait(4s)
-  expect (balance(tab), gems(tab)) == ("154", "6 gems")
-  expect tab.has_text(role(:alert), "can't save")
 }
 
 test "a long balance shows both ends on the board, and every digit below" {

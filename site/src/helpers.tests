@@ -1,6 +1,6 @@
 import json
 import test_tabs { BrowserTab, css, open_blank_tab }
-import ./mint { Mint }
+import ./mint { Mint, Refused }
 import ./number { Number }
 import ./orders { Limit, Orders }
 import ./sum { add_reversal }
@@ -96,6 +96,13 @@ pub fn store_game(tab: BrowserTab, works: Works, is_heard: Bool = true) {
 
 pub fn saved(tab: BrowserTab) -> Works {
   json.try_decode<Works>(tab.stored(:local, "mint") else "") else panic("nothing is saved")
+}
+
+// Another tab changes the saved game, and this one isn't told.
+pub fn change_elsewhere(tab: BrowserTab, make_change: fn(edit Works) fails Refused) {
+  var works = saved(tab)
+  make_change(edit works)
+  store_game(tab, works, is_heard: false)
 }
 
 // Opens the page on a saved game.
