@@ -112,6 +112,7 @@ pub fn Works.run_until(
       prove if id < old @mint.machines.size { (old @drives[id]).is_due(now) }
       spent += @mint.machines[id].balance.length() + effort_per_move
       tally = tally.plus(@take_beat(id, due, now))
+      prove buys_only_as_ordered(old @mint, @mint)
     }
   }
 

@@ -64,32 +64,33 @@ fn Works.take_beat(edit self, id: Size, due: Moment, now: Moment) -> Tally {
     other == id or @mint.machines[other] == machine
   }
 
-  move = @own_move(id)
-  bonus: Bonus? = match move {
-    :buy(purchase) => @play(id, :buy(purchase.ware, purchase.terms), now)
-    :absorb => @play(id, :absorb, now)
-    :press => @play(id, :press, now)
-    :melt => {
-      @mint.melt(id, none)
-      @records.note(none, @mint.longest_balance())
-      @drives[id].motor = :running(due + @mint.workshop.beat())
-      none
-    }
-  } catch _ {
-    panic("a machine's own move was refused")
+  if move_for(@own_move(id)) is some(move) {
+    bonus = @play(id, move, now) catch _ { panic("a machine's own move was refused") }
+    tally_of(move, bonus)
+  } else {
+    @mint.melt(id, none) catch _ { panic("a machine's own melt was refused") }
+    @records.note(none, @mint.longest_balance())
+    @drives[id].motor = :running(due + @mint.workshop.beat())
+    Tally { moves: 1, melts: 1 }
   }
-
-  tally_of(move, bonus)
 }
 
-fn tally_of(move: OwnMove, bonus: Bonus?) -> Tally {
-  bought: Ware? = if move is :buy(purchase) { purchase.ware } else { none }
+// A melt is no step of a run, so it has no Move.
+fn move_for(own: OwnMove) -> Move? {
+  match own {
+    :buy(purchase) => Move.buy(purchase.ware, purchase.terms)
+    :absorb => Move.absorb
+    :press => Move.press
+    :melt => none
+  }
+}
+
+fn tally_of(move: Move, bonus: Bonus?) -> Tally {
   Tally {
     moves: 1,
     gems: bonus?.gems() else 0,
-    absorbers: Int(bought == :absorber),
-    swappers: Int(bought == :swapper),
-    machines: Int(bought == :machine),
-    melts: Int(move == :melt),
+    absorbers: Int(move is :buy(:absorber, _)),
+    swappers: Int(move is :buy(:swapper, _)),
+    machines: Int(move is :buy(:machine, _)),
   }
 }
