@@ -110,9 +110,10 @@ pub fn Works.run_until(
       if skipped == id or due > end { continue }
       prove if has_no_orders { @mint.machines[id].orders == Orders {} }
       prove if id < old @mint.machines.size { (old @drives[id]).is_due(now) }
+      spec before = @mint
       spent += @mint.machines[id].balance.length() + effort_per_move
       tally = tally.plus(@take_beat(id, due, now))
-      prove buys_only_as_ordered(old @mint, @mint)
+      proof one_more_as_ordered(old @mint, before, @mint, id)
     }
   }
 
@@ -187,6 +188,18 @@ spec fn buys_only_as_ordered(before: Mint, after: Mint) -> Bool {
         machine.orders.wanted(ware) is some(most) and after.owned(ware) <= most
       }
     }
+}
+
+// That still holds after a move in which one machine has kept to its own orders.
+proof fn one_more_as_ordered(first: Mint, before: Mint, after: Mint, id: Size) {
+  require buys_only_as_ordered(first, before) and keeps_orders(first, before)
+  require identical(after.workshop, before.workshop) and after.gems_spent == before.gems_spent
+  require id < before.machines.size and every ware: Ware {
+    after.owned(ware) == before.owned(ware)
+      or (before.machines[id].orders.wanted(ware) is some(most) and after.owned(ware) <= most)
+  }
+
+  claim buys_only_as_ordered(first, after)
 }
 
 spec fn is_tally_true(before: Mint, after: Mint, tally: Tally) -> Bool {
