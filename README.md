@@ -168,8 +168,8 @@ All of a browser's tabs and windows share one game. A browser has no lock on its
 **A move that's made in two windows at once can be lost, and you may not be told.** These figures are from slow/real_time.mjs, in Chromium, with both windows catching up.
 
 - With a click in one window, all of 200 were kept: 100 from 196, and 100 from 16,633 digits.
-- With a click in each window at once, one run of 60 kept 28, announced 32 as not made, and lost none unannounced.
-- A later run counted 1 of 60 as lost unannounced, and so failed. A further 180 tries lost none unannounced. It isn't known whether the game or the script's short wait was the cause.
+- With a click in each window at once, two runs of 60 kept 28 and 27, and announced all the rest as not made.
+- Another such run counted 1 of 60 as lost unannounced, and so failed. A further 180 tries lost none unannounced. It isn't known whether the game or the script's short wait was the cause.
 
 A loss also goes unannounced if its window closes before it hears. If one window is a little behind the other, its save can set the machines back. They then make those moves again, including an ordered purchase, and the welcome's counts can be out. Past some 2.6 million digits in all, Chromium has no room for the copy, so a clock can overwrite a move too. A window that notices gives the same warning.
 
